@@ -1,0 +1,29 @@
+// What the author wrote.
+import colors { Color }
+import ./geometry { Point, point }
+
+pub data Scene {
+  title: Text = "Who Is Carrying What",
+  size: Point = point(960.0, 540.0),
+  sky: Color = colors.rgb(0xd6, 0xee, 0xf5),
+  cutouts: List<Cutout> = [],  // These are drawn from back to front.
+}
+
+// A cutout's parts are measured from its base, which is the point that it stands on.
+pub data Cutout {
+  name: Text,  // Scenery has an empty name, so no cue can mention it.
+  start: Point,
+  shapes: List<Shape> = [],
+}
+
+pub data Shape { color: Color, outline: Outline }
+
+pub type Outline =
+  | ellipse(center: Point, radii: Point)
+  | rectangle(corner: Point, size: Point)
+  | polygon(corners: List<Point>)
+  | path(commands: Text)
+  | stroke(width: F64, commands: Text)
+
+// Why a scene can't be read or played.
+pub data Mistake { line: Int, message: Text }

@@ -1,0 +1,52 @@
+import colors
+import ./scene { Mistake }
+
+fn mistake_in(text: Str) -> Text {
+  _ = parse(text) catch mistake { return "{mistake.line}: {mistake.message}" }
+  "no mistake"
+}
+
+test "settings, cutouts and shapes are read" {
+  scene = parse("""
+    title A  small boat  // Comments and blank lines are skipped.
+
+    stage 300 200
+    sky #010203
+    cutout boat at 10 -2.5
+      circle red 1 2 3
+      ellipse red 1 2 3 4
+      rectangle red 1 2 3 4
+      polygon red 0 0  4 0  0 3
+      path red M 0 0 h 5 v 5 z
+      stroke blue 2 M0,0 L1,1
+    """)
+  expect scene.title == "A small boat" and scene.size == point(300.0, 200.0)
+  expect scene.sky == colors.rgb(1, 2, 3)
+
+  boat = scene.cutouts[0]
+  expect boat.name == "boat" and boat.start == point(10.0, -2.5)
+  expect boat.shapes[5].color == colors.rgb(0, 0, 255)
+  expect boat.shapes.map(shape => shape.outline) == [
+    :ellipse(point(1.0, 2.0), point(3.0, 3.0)),
+    :ellipse(point(1.0, 2.0), point(3.0, 4.0)),
+    :rectangle(point(1.0, 2.0), point(3.0, 4.0)),
+    :polygon([origin, point(4.0, 0.0), point(0.0, 3.0)]),
+    :path("M 0 0 h 5 v 5 z"),
+    :stroke(2.0, "M0,0 L1,1"),
+  ]
+}
+
+test "a mistake names its line, and what was expected" {
+  expect mistake_in("circle red 0 0 1")
+    == "1: expected a setting, 'cutout' or 'scenery', but found 'circle'"
+  expect mistake_in("\nsky bleu") == "2: expected a color, but found 'bleu'"
+  expect mistake_in("stage 0 5") == "1: expected a size from 0.01 to a million, but found '0'"
+  expect mistake_in("stage 5 5 5") == "1: expected the end of the line, but found '5'"
+  expect mistake_in("cutout a at 0 1e300")
+    == "1: expected a number within a million of 0, but found '1e300'"
+  expect mistake_in("cutout a at 0 0\ncutout a at 1 1") == "2: there's already a cutout named a"
+  expect mistake_in("scenery\npolygon red 0 0 1 1")
+    == "2: expected a number within a million of 0, but the line ends"
+  expect mistake_in("scenery\npath red {each("L 1 1", "M 0 0'/><script>")}")
+    == "2: an SVG path starts with M, and has only commands and numbers"
+}
