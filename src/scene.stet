@@ -16,6 +16,8 @@ pub data Cutout {
   shapes: List<Shape> = [],
 }
 
+pub fn Cutout.is_scenery(self) -> Bool { @name.is_empty() }
+
 pub data Shape { color: Color, outline: Outline }
 
 pub type Outline =

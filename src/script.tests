@@ -1,5 +1,4 @@
 import colors
-import ./scene { Mistake }
 
 fn mistake_in(text: Str) -> Text {
   _ = parse(text) catch mistake { return "{mistake.line}: {mistake.message}" }

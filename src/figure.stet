@@ -1,0 +1,8 @@
+import ./geometry { Pose }
+import ./scene { Cutout }
+
+// All that can be seen of a cutout at one moment. It's measured on the stage, and never from a
+// carrier, so a change of carrier has no need to touch it.
+pub data Figure { pose: Pose }
+
+pub fn Figure.new(cutout: Cutout) -> Figure { Figure { pose: Pose { position: cutout.start } } }

@@ -1,0 +1,54 @@
+import server/scenarios { CommandResult, check_all_or_nothing, read_file, run_command }
+
+const ball = """
+  title Bat & <ball>
+  stage 200 100
+  sky white
+  scenery
+    polygon green 0 90  200 80  200 100
+  cutout ball at 20 30
+    circle red 0 -5 5
+  """
+
+const ball_picture = """
+  <svg xmlns="http://www.w3.org/2000/svg" width="200" height="100" viewBox="0 0 200 100">
+  <title>Bat &amp; &lt;ball&gt;</title>
+  <rect width="200" height="100" fill="#ffffff"/>
+  <polygon points="0,90 200,80 200,100" fill="#008000"/>
+  <g transform="translate(20,30)"><title>ball</title>
+  <ellipse cx="0" cy="-5" rx="5" ry="5" fill="#ff0000"/>
+  </g>
+  </svg>
+
+  """
+
+fn with_tool(steps: fn()) {
+  scenarios.run(main, autostart: false, files: [("ball", ball), ("old.svg", "old")], steps)
+}
+
+test "a picture is printed or saved" with scenarios {
+  with_tool(() => {
+    expect run_command("-", input: ball) == CommandResult { stdout: ball_picture }
+    expect run_command("ball -o new.svg") == CommandResult {}
+    expect read_file("new.svg") == ball_picture
+  })
+}
+
+test "a failure has a message and an exit code, and overwrites nothing" with scenarios {
+  with_tool(() => {
+    expect run_command("- --out old.svg", input: "sky") == CommandResult {
+      exit_code: 1,
+      stderr: "carry: line 1: expected a color, but the line ends\n",
+    }
+
+    expect run_command("x --out old.svg")
+      == CommandResult { exit_code: 2, stderr: "carry: \"x\": no such file or folder\n" }
+    expect run_command("ball --out ball")
+      == CommandResult { exit_code: 2, stderr: "carry: --out would overwrite the scene\n" }
+    expect read_file("old.svg") == "old" and read_file("ball") == ball
+  })
+}
+
+test "a picture is never half saved" with scenarios {
+  with_tool(() => check_all_or_nothing("ball --out old.svg"))
+}

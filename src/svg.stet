@@ -1,0 +1,56 @@
+// Draws a scene as SVG.
+import markup
+import ./figure { Figure }
+import ./geometry { Point, decimal }
+import ./scene { Cutout, Scene, Shape }
+
+pub fn draw(scene: Scene, figures: [Figure]) -> Text {
+  var layers = List<Html>()
+  for thing, cutout in scene.cutouts { layers.push(draw_cutout(cutout, figures[thing])) }
+
+  (width, height) = (scene.size.x, scene.size.y)
+  picture: Html = """
+    <svg xmlns="http://www.w3.org/2000/svg" width="{width}" height="{height}" viewBox="0 0 {width} {height}">
+    <title>{scene.title}</title>
+    <rect width="{width}" height="{height}" fill="{scene.sky}"/>
+    {layers}</svg>
+
+    """
+  picture.xml()
+}
+
+fn draw_cutout(cutout: Cutout, figure: Figure) -> Html {
+  shapes = cutout.shapes.map(draw_shape)
+  if cutout.is_scenery() { return "{shapes}" }
+
+  """
+    <g transform="translate({pair(figure.pose.position)})"><title>{cutout.name}</title>
+    {shapes}</g>
+
+    """
+}
+
+fn draw_shape(shape: Shape) -> Html {
+  color = shape.color
+  element: Html = match shape.outline {
+    :ellipse(center, radii) => """
+      <ellipse cx="{center.x}" cy="{center.y}" rx="{radii.x}" ry="{radii.y}" fill="{color}"/>
+      """
+    :rectangle(corner, size) => """
+      <rect x="{corner.x}" y="{corner.y}" width="{size.x}" height="{size.y}" fill="{color}"/>
+      """
+    :polygon(corners) => """
+      <polygon points="{corners.map(pair).join(" ")}" fill="{color}"/>
+      """
+    :path(commands) => """
+      <path d="{commands}" fill="{color}"/>
+      """
+    :stroke(width, commands) => """
+      <path d="{commands}" fill="none" stroke="{color}" stroke-width="{width}" stroke-linecap="round" stroke-linejoin="round"/>
+      """
+  }
+
+  "{element}\n"
+}
+
+fn pair(place: Point) -> Text { "{decimal(place.x)},{decimal(place.y)}" }
