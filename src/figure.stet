@@ -3,6 +3,9 @@ import ./scene { Cutout }
 
 // All that can be seen of a cutout at one moment. It's measured on the stage, and never from a
 // carrier, so a change of carrier has no need to touch it.
-pub data Figure { pose: Pose }
+pub data Figure {
+  pose: Pose,
+  facing: F64 = 1.0,  // This is 1 as drawn, -1 when mirrored, and between as it turns around.
+}
 
 pub fn Figure.new(cutout: Cutout) -> Figure { Figure { pose: Pose { position: cutout.start } } }

@@ -1,20 +1,25 @@
 import cli
 import io
 import system
-import ./figure { Figure }
 import ./scene { Mistake }
 import ./script
+import ./stage { stage_at }
 import ./svg
+import ./ticks { Tick, Time, in_seconds }
 
 // Animates cutouts who board, carry, hand over and drop things, and writes the scene as SVG.
 data Options {
   scene: cli.FileOrDash,  // the scene file, or - for standard input
   out: cli.File?,         // save to this file instead of printing
+  at: Time = 0,           // draw a still picture of this moment
 }
 
-Options is cli.Cli { scene as "SCENE", out as "-o --out FILE" }
+Options is cli.Cli {
+  scene as "SCENE", out as "-o --out FILE", at as "--at SECONDS"
+}
 
 type WouldOverwriteScene {}
+type AfterTheEnd { end: Tick }
 
 fn run(options: Options) {
   (source, out) = (options.scene.path(), options.out?.path())
@@ -23,7 +28,8 @@ fn run(options: Options) {
   }
 
   scene = script.parse(io.reader_or_stdin(source).read_all().utf8_lossy())
-  output = svg.draw(scene, scene.cutouts.map(cutout => Figure(cutout)))
+  stage = stage_at(scene, options.at.units) else fail AfterTheEnd { end: scene.end() }
+  output = svg.draw(scene, stage.figures)
   io.save_or_print(out, add => add(output))
 }
 
@@ -34,6 +40,7 @@ fn main() -> u8 {
       Mistake(mistake) =>
         io.report(1, "carry: line {mistake.line}: {system.unquoted_line(mistake.message)}")
       WouldOverwriteScene(_) => io.report(2, "carry: --out would overwrite the scene")
+      AfterTheEnd(late) => io.report(2, "carry: the scene is over at {in_seconds(late.end)} s")
       io.Error(reason) => io.report(2, "carry: {reason}")
     }
   }

@@ -8,6 +8,7 @@ const ball = """
     polygon green 0 90  200 80  200 100
   cutout ball at 20 30
     circle red 0 -5 5
+  at 1 ball glides by 100 0 in 1
   """
 
 const ball_picture = """
@@ -15,7 +16,7 @@ const ball_picture = """
   <title>Bat &amp; &lt;ball&gt;</title>
   <rect width="200" height="100" fill="#ffffff"/>
   <polygon points="0,90 200,80 200,100" fill="#008000"/>
-  <g transform="translate(20,30)"><title>ball</title>
+  <g transform="translate(20,30) rotate(0) scale(1,1)"><title>ball</title>
   <ellipse cx="0" cy="-5" rx="5" ry="5" fill="#ff0000"/>
   </g>
   </svg>
@@ -51,4 +52,12 @@ test "a failure has a message and an exit code, and overwrites nothing" with sce
 
 test "a picture is never half saved" with scenarios {
   with_tool(() => check_all_or_nothing("ball --out old.svg"))
+}
+
+test "--at draws any moment of the scene" with scenarios {
+  with_tool(() => {
+    expect run_command("ball --at 1.5").stdout == ball_picture.replace("20,30", "70,30")
+    expect run_command("ball --at 4.01")
+      == CommandResult { exit_code: 2, stderr: "carry: the scene is over at 4 s\n" }
+  })
 }

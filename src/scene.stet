@@ -1,12 +1,21 @@
 // What the author wrote.
 import colors { Color }
 import ./geometry { Point, point }
+import ./ticks { Span, Tick }
+
+const closing_pause = 200
 
 pub data Scene {
   title: Text = "Who Is Carrying What",
   size: Point = point(960.0, 540.0),
   sky: Color = colors.rgb(0xd6, 0xee, 0xf5),
   cutouts: List<Cutout> = [],  // These are drawn from back to front.
+  cues: List<Cue> = [],        // These are in order of time, and then of line.
+  length: Tick? = none,
+}
+
+pub fn Scene.end(self) -> Tick {
+  @length else ((@cues.map(cue => cue.span.end).max() else 0) + closing_pause)
 }
 
 // A cutout's parts are measured from its base, which is the point that it stands on.
@@ -26,6 +35,14 @@ pub type Outline =
   | polygon(corners: List<Point>)
   | path(commands: Text)
   | stroke(width: F64, commands: Text)
+
+// A movement or an event. Cutouts are named by their positions in the scene's list.
+pub data Cue { line: Int, span: Span, subject: Size, action: Action }
+
+pub type Action = move(Gait, Goal) | turn(angle: F64) | turn_around
+
+pub type Gait = moves | glides | walks | hops
+pub type Goal = to(Point) | by(Point)
 
 // Why a scene can't be read or played.
 pub data Mistake { line: Int, message: Text }

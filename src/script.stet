@@ -1,9 +1,11 @@
 // Reads a scene file. README.md describes the format.
+import ./cues { Names, read_cue }
 import ./geometry { Point, origin, point }
-import ./scene { Cutout, Outline, Scene, Shape }
+import ./scene { Cutout, Mistake, Outline, Scene, Shape }
+import ./ticks { in_seconds }
 import ./words { Words }
 
-type Reader { scene: Scene = Scene {}, cutout_numbers: Map<Text, Size> = Map() }
+type Reader { scene: Scene = Scene {}, cutout_numbers: Names = Map() }
 
 pub fn parse(text: Str) -> Scene {
   var reader = Reader {}
@@ -14,7 +16,14 @@ pub fn parse(text: Str) -> Scene {
     words.end()
   }
 
-  reader.scene
+  var scene = reader.scene
+  scene.cues.sort_by_int(cue => cue.span.start)
+  end = scene.end()
+  if scene.cues.first_where(cue => cue.span.start > end) is some(late) {
+    fail Mistake { line: late.line, message: "the scene is over at {in_seconds(end)} s" }
+  }
+
+  scene
 }
 
 fn Reader.read_line(edit self, edit words: Words) {
@@ -24,6 +33,10 @@ fn Reader.read_line(edit self, edit words: Words) {
     @scene.size = words.size()
   } else if words.eat("sky") {
     @scene.sky = words.color()
+  } else if words.eat("length") {
+    @scene.length = words.duration()
+  } else if words.eat("at") {
+    @scene.cues.push(read_cue(edit words, @cutout_numbers))
   } else if words.eat("scenery") {
     @scene.cutouts.push(Cutout { name: "", start: origin })
   } else if words.eat("cutout") {

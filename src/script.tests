@@ -49,3 +49,17 @@ test "a mistake names its line, and what was expected" {
   expect mistake_in("scenery\npath red {each("L 1 1", "M 0 0'/><script>")}")
     == "2: an SVG path starts with M, and has only commands and numbers"
 }
+
+test "a cue needs a known cutout, and a time within the scene" {
+  (cue, message) = each(
+    ("at 1 b moves by 1 1", "expected the name of a cutout above, but found 'b'"),
+    ("at 1 a moves 1 1", "expected 'to' or 'by', but found '1'"),
+    ("at 1 a moves by 1 1 in 0", "a duration has to be more than 0"),
+    ("at 5.01 a turns around", "the scene is over at 5 s"),
+  )
+  expect mistake_in("length 5\ncutout a at 0 0\n{cue}") == "3: {message}"
+}
+
+test "a scene with no length ends two seconds after its last movement" {
+  expect parse("cutout a at 0 0\nat 1 a moves by 1 1 in 5\nat 2 a turns around").end() == 800
+}

@@ -24,7 +24,7 @@ fn draw_cutout(cutout: Cutout, figure: Figure) -> Html {
   if cutout.is_scenery() { return "{shapes}" }
 
   """
-    <g transform="translate({pair(figure.pose.position)})"><title>{cutout.name}</title>
+    <g transform="translate({pair(figure.pose.position)}) rotate({decimal(figure.pose.angle)}) scale({decimal(figure.facing)},1)"><title>{cutout.name}</title>
     {shapes}</g>
 
     """

@@ -2,6 +2,7 @@
 import colors { Color }
 import ./geometry { Point, point }
 import ./scene { Mistake }
+import ./ticks { Tick, parse_time, time_form }
 
 // This keeps every sum and product finite, and rounding errors far too small to see.
 const max_number = 1_000_000
@@ -78,3 +79,11 @@ pub fn Words.length(edit self) -> F64 {
 pub fn Words.point(edit self) -> Point { point(@number(), @number()) }
 
 pub fn Words.size(edit self) -> Point { point(@length(), @length()) }
+
+pub fn Words.time(edit self) -> Tick { @next("a time {time_form}", parse_time) }
+
+pub fn Words.duration(edit self) -> Tick {
+  duration = @time()
+  if duration == 0 { fail @mistake("a duration has to be more than 0") }
+  duration
+}

@@ -1,0 +1,34 @@
+// Reads a line such as "at 2 girl walks to 300 400 in 1.5", from after its "at".
+import ./scene { Action, Cue, Gait, Goal }
+import ./ticks { Span }
+import ./words { Words }
+
+const usual_duration = 50
+
+pub type Names = Map<Text, Size>
+
+pub fn read_cue(edit words: Words, names: Names) -> Cue {
+  start = words.time()
+  subject = read_thing(edit words, names)
+  action = read_action(edit words)
+  duration = if words.eat("in") { words.duration() } else { usual_duration }
+  Cue { line: words.line, span: Span { start, end: start + duration }, subject, action }
+}
+
+fn read_thing(edit words: Words, names: Names) -> Size {
+  words.next("the name of a cutout above", word => names.get(word))
+}
+
+fn read_action(edit words: Words) -> Action {
+  if words.eat("turns around") { return :turn_around }
+  if words.eat("turns to") { return :turn(words.number()) }
+
+  gait = words.next("an action, such as 'moves' or 'turns to'", word => Gait.from_name(word))
+  :move(gait, read_goal(edit words))
+}
+
+fn read_goal(edit words: Words) -> Goal {
+  if words.eat("to") { return :to(words.point()) }
+  if words.eat("by") { return :by(words.point()) }
+  fail words.expected("'to' or 'by'")
+}
