@@ -1,9 +1,9 @@
 import cli
 import io
 import system
-import ./scene { Mistake }
+import ./film { Film }
+import ./scene { Mistake, Scene }
 import ./script
-import ./stage { stage_at }
 import ./svg
 import ./ticks { Tick, Time, in_seconds }
 
@@ -11,7 +11,7 @@ import ./ticks { Tick, Time, in_seconds }
 data Options {
   scene: cli.FileOrDash,  // the scene file, or - for standard input
   out: cli.File?,         // save to this file instead of printing
-  at: Time = 0,           // draw a still picture of this moment
+  at: Time?,              // draw a still picture of this moment
 }
 
 Options is cli.Cli {
@@ -21,6 +21,12 @@ Options is cli.Cli {
 type WouldOverwriteScene {}
 type AfterTheEnd { end: Tick }
 
+fn render(scene: Scene, options: Options) -> Text {
+  time = options.at else return svg.draw(scene, Film.of_scene(scene))
+  still = Film.of_moment(scene, time.units) else fail AfterTheEnd { end: scene.end() }
+  svg.draw(scene, still)
+}
+
 fn run(options: Options) {
   (source, out) = (options.scene.path(), options.out?.path())
   if source is some(from) and out is some(to) and io.is_same_file(from, to) {
@@ -28,8 +34,7 @@ fn run(options: Options) {
   }
 
   scene = script.parse(io.reader_or_stdin(source).read_all().utf8_lossy())
-  stage = stage_at(scene, options.at.units) else fail AfterTheEnd { end: scene.end() }
-  output = svg.draw(scene, stage.figures)
+  output = render(scene, options)
   io.save_or_print(out, add => add(output))
 }
 

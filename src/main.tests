@@ -11,14 +11,20 @@ const ball = """
   at 1 ball glides by 100 0 in 1
   """
 
+const ball_glide = """
+  <animateTransform attributeName="transform" type="translate" dur="4s" repeatCount="indefinite" keyTimes="0;0.25;0.5;1" values="20,30;20,30;120,30;120,30"/>
+  """
+
 const ball_picture = """
   <svg xmlns="http://www.w3.org/2000/svg" width="200" height="100" viewBox="0 0 200 100">
   <title>Bat &amp; &lt;ball&gt;</title>
   <rect width="200" height="100" fill="#ffffff"/>
   <polygon points="0,90 200,80 200,100" fill="#008000"/>
-  <g transform="translate(20,30) rotate(0) scale(1,1)"><title>ball</title>
+  <g><title>ball</title><g transform="translate(20,30)">{ball_glide}
+  <g transform="rotate(0)">
+  <g transform="scale(1,1)">
   <ellipse cx="0" cy="-5" rx="5" ry="5" fill="#ff0000"/>
-  </g>
+  </g></g></g></g>
   </svg>
 
   """
@@ -56,7 +62,8 @@ test "a picture is never half saved" with scenarios {
 
 test "--at draws any moment of the scene" with scenarios {
   with_tool(() => {
-    expect run_command("ball --at 1.5").stdout == ball_picture.replace("20,30", "70,30")
+    expect run_command("ball --at 1.5").stdout
+      == ball_picture.replace(ball_glide, "").replace("20,30", "70,30")
     expect run_command("ball --at 4.01")
       == CommandResult { exit_code: 2, stderr: "carry: the scene is over at 4 s\n" }
   })

@@ -1,12 +1,13 @@
 // Draws a scene as SVG.
 import markup
-import ./figure { Figure }
+import ./animation { transformed }
+import ./film { Film, Reel }
 import ./geometry { Point, decimal }
 import ./scene { Cutout, Scene, Shape }
 
-pub fn draw(scene: Scene, figures: [Figure]) -> Text {
+pub fn draw(scene: Scene, film: Film) -> Text {
   var layers = List<Html>()
-  for thing, cutout in scene.cutouts { layers.push(draw_cutout(cutout, figures[thing])) }
+  for thing, cutout in scene.cutouts { layers.push(draw_cutout(cutout, film.reels[thing])) }
 
   (width, height) = (scene.size.x, scene.size.y)
   picture: Html = """
@@ -19,15 +20,14 @@ pub fn draw(scene: Scene, figures: [Figure]) -> Text {
   picture.xml()
 }
 
-fn draw_cutout(cutout: Cutout, figure: Figure) -> Html {
+// A cutout is never drawn inside its carrier's group, so each has one unbroken path over the stage.
+fn draw_cutout(cutout: Cutout, reel: Reel) -> Html {
   shapes = cutout.shapes.map(draw_shape)
   if cutout.is_scenery() { return "{shapes}" }
 
-  """
-    <g transform="translate({pair(figure.pose.position)}) rotate({decimal(figure.pose.angle)}) scale({decimal(figure.facing)},1)"><title>{cutout.name}</title>
-    {shapes}</g>
-
-    """
+  body = transformed(:scale, reel.scale, "{shapes}")
+  placed = transformed(:translate, reel.position, transformed(:rotate, reel.angle, body))
+  "<g><title>{cutout.name}</title>{placed}</g>\n"
 }
 
 fn draw_shape(shape: Shape) -> Html {
