@@ -9,19 +9,25 @@ pub type Names = Map<Text, Size>
 
 pub fn read_cue(edit words: Words, names: Names) -> Cue {
   start = words.time()
+  sentence = words.unread()
   subject = read_thing(edit words, names)
-  action = read_action(edit words)
+  action = read_action(edit words, names)
   duration = if words.eat("in") { words.duration() } else { usual_duration }
-  Cue { line: words.line, span: Span { start, end: start + duration }, subject, action }
+  Cue { line: words.line, sentence, span: Span { start, end: start + duration }, subject, action }
 }
 
 fn read_thing(edit words: Words, names: Names) -> Size {
   words.next("the name of a cutout above", word => names.get(word))
 }
 
-fn read_action(edit words: Words) -> Action {
+fn read_action(edit words: Words, names: Names) -> Action {
   if words.eat("turns around") { return :turn_around }
   if words.eat("turns to") { return :turn(words.number()) }
+  if words.eat("steps aboard") or words.eat("boards") {
+    return :board(read_thing(edit words, names))
+  }
+
+  if words.eat("steps off to") { return :step_off(words.point()) }
 
   gait = words.next("an action, such as 'moves' or 'turns to'", word => Gait.from_name(word))
   :move(gait, read_goal(edit words))

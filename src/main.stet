@@ -2,6 +2,7 @@ import cli
 import io
 import system
 import ./film { Film }
+import ./refusal { Refusal }
 import ./scene { Mistake, Scene }
 import ./script
 import ./svg
@@ -38,12 +39,16 @@ fn run(options: Options) {
   io.save_or_print(out, add => add(output))
 }
 
+fn report_line(line: Int, message: Str) -> u8 {
+  io.report(1, "carry: line {line}: {system.unquoted_line(message)}")
+}
+
 fn main() -> u8 {
   options = cli.read<Options>("carry") catch e { return cli.report(e) }
   run(options) catch e {
     return match e {
-      Mistake(mistake) =>
-        io.report(1, "carry: line {mistake.line}: {system.unquoted_line(mistake.message)}")
+      Mistake(mistake) => report_line(mistake.line, mistake.message)
+      Refusal(refusal) => report_line(refusal.cue.line, refusal.message())
       WouldOverwriteScene(_) => io.report(2, "carry: --out would overwrite the scene")
       AfterTheEnd(late) => io.report(2, "carry: the scene is over at {in_seconds(late.end)} s")
       io.Error(reason) => io.report(2, "carry: {reason}")

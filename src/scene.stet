@@ -23,7 +23,12 @@ pub data Cutout {
   name: Text,  // Scenery has an empty name, so no cue can mention it.
   start: Point,
   shapes: List<Shape> = [],
+  deck: Deck? = none,
+  stride: F64 = 60.0,  // This is how far it can step, to get on or off a deck.
 }
+
+// A level line that others can stand on. It's centered, so turning around doesn't move it.
+pub data Deck { width: F64, y: F64 }
 
 pub fn Cutout.is_scenery(self) -> Bool { @name.is_empty() }
 
@@ -37,9 +42,14 @@ pub type Outline =
   | stroke(width: F64, commands: Text)
 
 // A movement or an event. Cutouts are named by their positions in the scene's list.
-pub data Cue { line: Int, span: Span, subject: Size, action: Action }
+pub data Cue { line: Int, sentence: Text, span: Span, subject: Size, action: Action }
 
-pub type Action = move(Gait, Goal) | turn(angle: F64) | turn_around
+pub type Action =
+  | move(Gait, Goal)
+  | turn(angle: F64)
+  | turn_around
+  | board(carrier: Size)
+  | step_off(landing: Point)
 
 pub type Gait = moves | glides | walks | hops
 pub type Goal = to(Point) | by(Point)

@@ -1,7 +1,7 @@
 // Reads a scene file. README.md describes the format.
 import ./cues { Names, read_cue }
 import ./geometry { Point, origin, point }
-import ./scene { Cutout, Mistake, Outline, Scene, Shape }
+import ./scene { Cutout, Deck, Mistake, Outline, Scene, Shape }
 import ./ticks { in_seconds }
 import ./words { Words }
 
@@ -55,7 +55,17 @@ fn Reader.read_cutout(edit self, edit words: Words) {
   @scene.cutouts.push(Cutout { name, start: words.point() })
 }
 
-fn read_part(edit cutout: Cutout, edit words: Words) { cutout.shapes.push(read_shape(edit words)) }
+fn read_part(edit cutout: Cutout, edit words: Words) {
+  if words.eat("deck") {
+    width = words.length()
+    words.keyword("at")
+    cutout.deck = Deck { width, y: words.number() }
+  } else if words.eat("stride") {
+    cutout.stride = words.length()
+  } else {
+    cutout.shapes.push(read_shape(edit words))
+  }
+}
 
 type ShapeWord = circle | ellipse | rectangle | polygon | path | stroke
 

@@ -1,19 +1,26 @@
 // Plays a scene, a tick at a time.
+import ./carriers { Carriers, Hold }
 import ./figure { Figure }
+import ./geometry { Point, Pose, origin, point, rotated, tilt }
+import ./refusal { Reason, Refusal, check_reach }
 import ./scene { Cue, Cutout, Gait, Goal, Scene }
-import ./ticks { Tick, Tween }
-import ./travel { Travel }
+import ./ticks { Span, Tick, Tween }
+import ./travel { Speed, Travel }
+
+part stage/riding
 
 // Each list has an item for each of the scene's cutouts.
 pub type Stage {
   cutouts: List<Cutout>,
   pub readonly now: Tick,
   pub readonly figures: List<Figure>,
+  pub readonly carriers: Carriers,
   motions: List<Motion>,
 }
 
 // What a thing is doing by itself, apart from being carried.
 type Motion {
+  previous: Pose,  // This is where it was a tick ago.
   course: Course = :still,
   turn: Tween = Tween.constant(0.0),
   facing: Tween = Tween.constant(1.0),
@@ -27,7 +34,7 @@ pub fn play(scene: Scene, watch: fn(Stage)) {
   for now in 0..=scene.end() {
     stage.advance(now)
     while scene.cues.get(next) is some(cue) and cue.span.start == now {
-      stage.perform(cue)
+      stage.perform(cue) catch reason { fail Refusal { cue, reason } }
       next += 1
     }
 
@@ -47,34 +54,72 @@ pub fn stage_at(scene: Scene, time: Tick) -> Stage? {
 
 fn Stage.new(scene: Scene) -> Stage {
   figures = scene.cutouts.map(cutout => Figure(cutout))
-  motions = figures.map(_ => Motion {})
-  Stage { cutouts: scene.cutouts, now: 0, figures, motions }
+  motions = figures.map(figure => Motion { previous: figure.pose })
+  Stage { cutouts: scene.cutouts, now: 0, figures, carriers: Carriers(figures.size), motions }
+}
+
+// What a thing's own movements are measured from: its carrier, or else the stage.
+fn Stage.frame_of(self, thing: Size) -> Pose {
+  hold = @carriers.holds[thing] else return Pose { position: origin }
+  @figures[hold.carrier].pose
+}
+
+// This is over the stage, so it includes what every carrier beneath the thing adds.
+fn Stage.speed_of(self, thing: Size) -> Speed {
+  Speed.between(@motions[thing].previous, @figures[thing].pose)
 }
 
 fn Stage.advance(edit self, now: Tick) {
   @now = now
-  for thing in 0..@figures.size { @move_body(thing) }
+  for thing in @carriers.carriers_first() {
+    @motions[thing].previous = @figures[thing].pose
+    @follow_carrier(thing)
+    @move_by_itself(thing)
+  }
 }
 
-fn Stage.move_body(edit self, thing: Size) {
-  var pose = @figures[thing].pose
-  if @motions[thing].course is :traveling(travel) { pose.position += travel.step(@now) }
-  pose.angle += @motions[thing].turn.step(@now)
-  @figures[thing].pose = pose
-  @figures[thing].facing = @motions[thing].facing.at(@now)
+fn Stage.follow_carrier(edit self, thing: Size) {
+  hold = @carriers.holds[thing] else return
+  (from, to) = (@motions[hold.carrier].previous, @figures[hold.carrier].pose)
+  @figures[thing].pose = @figures[thing].pose.carried(from, to)
+}
+
+fn Stage.move_by_itself(edit self, thing: Size) {
+  frame = @frame_of(thing)
+  edit figure = @figures[thing]
+  motion = @motions[thing]
+  match motion.course {
+    :still => {}
+    :traveling(travel) => figure.pose.position += rotated(travel.step(@now), frame.angle)
+  }
+
+  figure.pose.angle += motion.turn.step(@now)
+  figure.facing = motion.facing.at(@now)
 }
 
 fn Stage.perform(edit self, cue: Cue) {
+  // Nothing jumps. A cue only decides how things will move in later ticks.
+  claim identical(@figures, old @figures)
+
   match cue.action {
     :move(gait, goal) => @start_move(cue, gait, goal)
     :turn(angle) => @start_turn(cue, angle)
     :turn_around => @turn_around(cue)
+    :board(carrier) => @board(cue, carrier)
+    :step_off(landing) => @step_off(cue, landing)
   }
+}
+
+// Any movement that the thing was making ends, since it was measured from the old carrier.
+fn Stage.change_carrier(edit self, thing: Size, hold: Hold?) {
+  @carriers.set(thing, hold) catch _ { fail Reason.would_carry_itself }
+  @motions[thing].course = :still
+  @motions[thing].turn = Tween.constant(0.0)
 }
 
 fn Stage.start_move(edit self, cue: Cue, gait: Gait, goal: Goal) {
   shift = match goal {
-    :to(place) => place - @figures[cue.subject].pose.position
+    :to(place) => place - @frame_of(cue.subject).from_stage(@figures[cue.subject].pose.position)
     :by(amount) => amount
   }
 
@@ -82,7 +127,7 @@ fn Stage.start_move(edit self, cue: Cue, gait: Gait, goal: Goal) {
 }
 
 fn Stage.start_turn(edit self, cue: Cue, angle: F64) {
-  from = @figures[cue.subject].pose.angle
+  from = @figures[cue.subject].pose.angle - @frame_of(cue.subject).angle
   @motions[cue.subject].turn = Tween { span: cue.span, from, to: angle }
 }
 

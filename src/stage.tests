@@ -1,4 +1,4 @@
-import ./geometry { Point, decimal }
+import ./geometry { decimal }
 import ./script
 
 fn at(time: Tick, text: Str) -> Stage {
@@ -16,6 +16,12 @@ fn rounded(place: Point) -> Text { "{decimal(place.x)} {decimal(place.y)}" }
 fn Stage.place(self, name: Str) -> Text { rounded(@figure(name).pose.position) }
 
 fn Stage.angle(self, name: Str) -> Text { decimal(@figure(name).pose.angle) }
+
+fn refusal_of(text: Str) -> Text {
+  scene = script.parse(text)
+  play(scene, _ => {}) catch refusal { return refusal.message() }
+  "not refused"
+}
 
 test "every gait arrives on time, and stays there" {
   text = "cutout a at 10 20\nat 1 a {each(Gait.all).name} {each("to 110 70", "by 100 50")} in 2"
@@ -46,4 +52,61 @@ test "a cutout turns, and turns around, while it moves" {
   halfway = at(50, text)
   expect halfway.place("a") == "50 0" and halfway.angle("a") == "45"
   expect [50, 100, 250].map(time => at(time, text).figure("a").facing) == [0.0, -1.0, 1.0]
+}
+
+const ferry = """
+  cutout turtle at 100 100
+    deck 40 at -20
+  cutout girl at 40 80
+    deck 10 at -50
+  cutout bird at 40 30
+  at 0 bird boards girl
+
+  """
+
+test "a rider hops to the nearest point of the deck, with what she carries" {
+  text = ferry + "at 1 girl steps aboard turtle"
+  expect at(100, text).place("girl") == "40 80"
+  expect at(150, text).place("girl") == "80 80" and at(150, text).place("bird") == "80 30"
+}
+
+test "riders move and turn with their carrier, and walk along its axes" {
+  text = ferry + """
+    at 0 girl steps aboard turtle
+    at 1 turtle moves by 100 0
+    at 1 turtle turns to 90
+    at 2 girl walks {each("by 30 0", "to 10 -20")}
+    at 3 girl steps off to 250 110
+    at 4 turtle moves by 100 0
+    """
+  expect at(200, text).place("bird") == "270 80" and at(200, text).angle("bird") == "90"
+  expect at(300, text).place("girl") == "220 110"
+  expect at(500, text).place("girl") == "250 110" and at(500, text).angle("girl") == "0"
+}
+
+test "stepping on or off a moving deck changes a rider's speed gradually" {
+  text = ferry + """
+    at 0 turtle glides by -500 0 in 5
+    at 0.5 girl steps aboard turtle in 1
+    at 2 girl steps off to -110 80 in 1
+    """
+  speeds = [50, 51, 200, 201, 400].map(time => at(time, text).speed_of(1).velocity.x.round())
+  expect speeds == [0.0, -4.0, -100.0, -96.0, 0.0]
+}
+
+test "a step beyond a stride is refused, with its time and distance" {
+  expect refusal_of(ferry + "at 0 girl moves to 20 80\nat 1 girl boards turtle") == "not refused"
+  expect refusal_of(ferry + "at 0 girl moves to 19.999 80\nat 1.25 girl boards turtle")
+    == "at 1.25 s, 'girl boards turtle' is refused: the distance is 60.001, and the reach is only 60"
+  expect refusal_of(ferry + "at 1 bird steps off to 100 110")
+    .ends_with("the distance is 100, and the reach is only 60")
+}
+
+test "other impossible steps are refused" {
+  (cue, reason) = each(
+    ("girl boards girl", "something would be carrying itself"),
+    ("girl boards bird", "there's no deck to stand on"),
+    ("girl steps off to 40 80", "it isn't being carried"),
+  )
+  expect refusal_of(ferry + "at 1 {cue}") == "at 1 s, '{cue}' is refused: {reason}"
 }

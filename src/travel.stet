@@ -1,14 +1,30 @@
 // A movement that a thing makes by itself, measured along its carrier's axes.
 import math { pi }
-import ./geometry { Point, point }
+import ./geometry { Point, Pose, origin, point }
 import ./scene { Gait }
-import ./ticks { Span, Tick, ease }
+import ./ticks { Span, Tick, ease, tick_seconds }
 
 const pace_length = 30.0
 const pace_height = 3.0
 const hop_height_per_length = 0.3
 
-pub data Travel { span: Span, gait: Gait, shift: Point }
+// In stage units and degrees a second.
+pub data Speed { velocity: Point, spin: F64 }
+
+// The two poses are a tick apart.
+pub fn Speed.between(before: Pose, after: Pose) -> Speed {
+  Speed {
+    velocity: (after.position - before.position) / tick_seconds,
+    spin: (after.angle - before.angle) / tick_seconds,
+  }
+}
+
+pub data Travel {
+  span: Span,
+  gait: Gait,
+  shift: Point,
+  launch: Point = origin,  // A velocity to start with. It bends the path, but doesn't move its end.
+}
 
 // How far it goes in the tick that ends now.
 pub fn Travel.step(self, now: Tick) -> Point { @covered(now) - @covered(now - 1) }
@@ -23,7 +39,8 @@ fn Travel.covered(self, now: Tick) -> Point {
     :hops => (eased, hop_height_per_length * @shift.length() * 4.0 * eased * (1.0 - eased))
   }
 
-  @shift * share - point(0.0, height)
+  seconds = progress * F64(@span.end - @span.start) * tick_seconds
+  @shift * share - point(0.0, height) + @launch * (seconds * (1.0 - progress).powi(4))
 }
 
 // A whole number, so that a walk ends with both feet down.

@@ -51,9 +51,11 @@ pub fn Words.next<T>(edit self, what: Str, convert: fn(Str) -> T?) -> T {
   value
 }
 
+pub fn Words.unread(self) -> Text { @words[@used..].join(" ") }
+
 pub fn Words.rest(edit self, what: Str) -> Text {
   if @is_done() { fail @expected(what) }
-  text = @words[@used..].join(" ")
+  text = @unread()
   @used = @words.size
   text
 }

@@ -1,0 +1,38 @@
+// Why an event can't happen.
+import ./geometry { decimal }
+import ./scene { Cue }
+import ./ticks { in_seconds }
+
+pub data Refusal { cue: Cue, reason: Reason }
+
+pub type Reason =
+  | beyond_reach(distance: F64, reach: F64)
+  | would_carry_itself
+  | no_deck
+  | not_carried
+
+pub fn Refusal.message(self) -> Text {
+  "at {in_seconds(@cue.span.start)} s, '{@cue.sentence}' is refused: {@reason.message()}"
+}
+
+fn Reason.message(self) -> Text {
+  match self {
+    :beyond_reach(distance, reach) => {
+      // A near miss gets more digits, or the two numbers would look the same.
+      places = if distance - reach < 0.01 { 7 } else { 2 }
+      "the distance is {decimal(distance, places)}, and the reach is only {decimal(reach, places)}"
+    }
+    :would_carry_itself => "something would be carrying itself"
+    :no_deck => "there's no deck to stand on"
+    :not_carried => "it isn't being carried"
+  }
+}
+
+// Something that's exactly at arm's length isn't refused because of a rounding error.
+pub const slack = 1e-6
+
+pub fn check_reach(distance: F64, reach: F64) {
+  claim succeeds == (distance <= reach + slack)
+
+  if not distance <= reach + slack { fail Reason.beyond_reach(distance, reach) }
+}

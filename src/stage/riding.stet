@@ -1,0 +1,43 @@
+// Stepping on and off decks.
+part of stage
+
+fn Stage.board(edit self, cue: Cue, carrier: Size) {
+  landing = @landing_on(carrier, cue.subject)
+  @step(cue, landing, Hold { carrier })
+}
+
+fn Stage.step_off(edit self, cue: Cue, landing: Point) {
+  if @carriers.holds[cue.subject] is none { fail Reason.not_carried }
+  @step(cue, landing, none)
+}
+
+fn Stage.step(edit self, cue: Cue, landing: Point, hold: Hold?) {
+  rider = cue.subject
+  check_reach((landing - @figures[rider].pose.position).length(), @cutouts[rider].stride)
+  @change_carrier(rider, hold)
+  @settle(rider, landing, cue.span)
+}
+
+// The point of the carrier's deck that's nearest to the thing's base.
+fn Stage.landing_on(self, carrier: Size, thing: Size) -> Point {
+  deck = @cutouts[carrier].deck else fail Reason.no_deck
+  pose = @figures[carrier].pose
+  across = pose.from_stage(@figures[thing].pose.position).x
+  pose.to_stage(point(across.clamp(-deck.width / 2.0, deck.width / 2.0), deck.y))
+}
+
+// Hops a thing that has just changed carriers to its landing, and stands it upright there. The hop
+// begins with whatever speed the new carrier doesn't supply, so there's no jolt.
+fn Stage.settle(edit self, thing: Size, landing: Point, span: Span) {
+  (pose, frame) = (@figures[thing].pose, @frame_of(thing))
+  var velocity = @speed_of(thing).velocity
+  if @carriers.holds[thing] is some(hold) {
+    as_if_aboard = pose.carried(from: frame, to: @motions[hold.carrier].previous)
+    velocity -= Speed.between(as_if_aboard, pose).velocity
+  }
+
+  shift = rotated(landing - pose.position, -frame.angle)
+  launch = rotated(velocity, -frame.angle)
+  @motions[thing].course = :traveling(Travel { span, gait: :hops, shift, launch })
+  @motions[thing].turn = Tween { span, from: tilt(pose.angle - frame.angle), to: 0.0 }
+}
