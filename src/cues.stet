@@ -1,6 +1,6 @@
 // Reads a line such as "at 2 girl walks to 300 400 in 1.5", from after its "at".
 import ./scene { Action, Cue, Gait, Goal }
-import ./ticks { Span }
+import ./ticks { Span, Tick }
 import ./words { Words }
 
 const usual_duration = 50
@@ -12,8 +12,19 @@ pub fn read_cue(edit words: Words, names: Names) -> Cue {
   sentence = words.unread()
   subject = read_thing(edit words, names)
   action = read_action(edit words, names)
-  duration = if words.eat("in") { words.duration() } else { usual_duration }
+  duration = read_duration(edit words, action)
   Cue { line: words.line, sentence, span: Span { start, end: start + duration }, subject, action }
+}
+
+fn read_duration(edit words: Words, action: Action) -> Tick {
+  match action {
+    :move(_, _) | :turn(_) | :turn_around | :board(_) | :step_off(_) => if words.eat("in") {
+      words.duration()
+    } else {
+      usual_duration
+    }
+    :fall_off => 0
+  }
 }
 
 fn read_thing(edit words: Words, names: Names) -> Size {
@@ -28,6 +39,7 @@ fn read_action(edit words: Words, names: Names) -> Action {
   }
 
   if words.eat("steps off to") { return :step_off(words.point()) }
+  if words.eat("falls off") { return :fall_off }
 
   gait = words.next("an action, such as 'moves' or 'turns to'", word => Gait.from_name(word))
   :move(gait, read_goal(edit words))

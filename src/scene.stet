@@ -7,7 +7,7 @@ const closing_pause = 200
 
 pub data Scene {
   title: Text = "Who Is Carrying What",
-  size: Point = point(960.0, 540.0),
+  world: World = World {},
   sky: Color = colors.rgb(0xd6, 0xee, 0xf5),
   cutouts: List<Cutout> = [],  // These are drawn from back to front.
   cues: List<Cue> = [],        // These are in order of time, and then of line.
@@ -18,6 +18,20 @@ pub fn Scene.end(self) -> Tick {
   @length else ((@cues.map(cue => cue.span.end).max() else 0) + closing_pause)
 }
 
+pub data World {
+  size: Point = point(960.0, 540.0),
+  gravity: F64 = 600.0,
+  wind: F64 = 0.0,
+  current: F64 = 0.0,
+  water: Water? = none,
+  grounds: List<Ground> = [],
+}
+
+pub data Water { color: Color, level: F64 }
+
+// A block that's solid from its top downward. It isn't drawn.
+pub data Ground { left: F64, right: F64, top: F64 }
+
 // A cutout's parts are measured from its base, which is the point that it stands on.
 pub data Cutout {
   name: Text,  // Scenery has an empty name, so no cue can mention it.
@@ -25,6 +39,15 @@ pub data Cutout {
   shapes: List<Shape> = [],
   deck: Deck? = none,
   stride: F64 = 60.0,  // This is how far it can step, to get on or off a deck.
+  weight: Weight = :falls,
+  draft: F64? = none,  // This is how deep its base lies when it floats. With none, it sinks.
+}
+
+// The pull is a share of gravity, and the drag is the rate per second at which speed is lost.
+pub table Weight | pull: F64 | air_drag: F64 {
+  falls          | 1.0       | 0.0
+  flutters       | 0.15      | 2.0
+  rises          | -0.15     | 1.5
 }
 
 // A level line that others can stand on. It's centered, so turning around doesn't move it.
@@ -50,6 +73,7 @@ pub type Action =
   | turn_around
   | board(carrier: Size)
   | step_off(landing: Point)
+  | fall_off
 
 pub type Gait = moves | glides | walks | hops
 pub type Goal = to(Point) | by(Point)

@@ -1,7 +1,7 @@
 // Reads a scene file. README.md describes the format.
 import ./cues { Names, read_cue }
 import ./geometry { Point, origin, point }
-import ./scene { Cutout, Deck, Mistake, Outline, Scene, Shape }
+import ./scene { Cutout, Deck, Ground, Mistake, Outline, Scene, Shape, Water, World }
 import ./ticks { in_seconds }
 import ./words { Words }
 
@@ -29,8 +29,6 @@ pub fn parse(text: Str) -> Scene {
 fn Reader.read_line(edit self, edit words: Words) {
   if words.eat("title") {
     @scene.title = words.rest("a title")
-  } else if words.eat("stage") {
-    @scene.size = words.size()
   } else if words.eat("sky") {
     @scene.sky = words.color()
   } else if words.eat("length") {
@@ -41,10 +39,41 @@ fn Reader.read_line(edit self, edit words: Words) {
     @scene.cutouts.push(Cutout { name: "", start: origin })
   } else if words.eat("cutout") {
     @read_cutout(edit words)
-  } else {
+  } else if not read_world_setting(edit @scene.world, edit words) {
     edit cutout = @scene.cutouts.last() else fail words.expected("a setting, 'cutout' or 'scenery'")
     read_part(edit cutout, edit words)
   }
+}
+
+// Returns false if the line is about something else.
+fn read_world_setting(edit world: World, edit words: Words) -> Bool {
+  if words.eat("stage") {
+    world.size = words.size()
+  } else if words.eat("gravity") {
+    world.gravity = words.length()
+  } else if words.eat("wind") {
+    world.wind = words.number()
+  } else if words.eat("current") {
+    world.current = words.number()
+  } else if words.eat("water") {
+    world.water = Water { color: words.color(), level: read_height(edit words) }
+  } else if words.eat("ground") {
+    (left, right) = (words.number(), words.number())
+    if left >= right {
+      fail words.mistake("the ground's left edge has to come before its right")
+    }
+
+    world.grounds.push(Ground { left, right, top: read_height(edit words) })
+  } else {
+    return false
+  }
+
+  true
+}
+
+fn read_height(edit words: Words) -> F64 {
+  words.keyword("at")
+  words.number()
 }
 
 fn Reader.read_cutout(edit self, edit words: Words) {
@@ -57,11 +86,15 @@ fn Reader.read_cutout(edit self, edit words: Words) {
 
 fn read_part(edit cutout: Cutout, edit words: Words) {
   if words.eat("deck") {
-    width = words.length()
-    words.keyword("at")
-    cutout.deck = Deck { width, y: words.number() }
+    cutout.deck = Deck { width: words.length(), y: read_height(edit words) }
   } else if words.eat("stride") {
     cutout.stride = words.length()
+  } else if words.eat("floats") {
+    cutout.draft = words.length()
+  } else if words.eat("flutters") {
+    cutout.weight = :flutters
+  } else if words.eat("rises") {
+    cutout.weight = :rises
   } else {
     cutout.shapes.push(read_shape(edit words))
   }

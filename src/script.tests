@@ -19,7 +19,7 @@ test "settings, cutouts and shapes are read" {
       path red M 0 0 h 5 v 5 z
       stroke blue 2 M0,0 L1,1
     """)
-  expect scene.title == "A small boat" and scene.size == point(300.0, 200.0)
+  expect scene.title == "A small boat" and scene.world.size == point(300.0, 200.0)
   expect scene.sky == colors.rgb(1, 2, 3)
 
   boat = scene.cutouts[0]

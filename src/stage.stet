@@ -2,8 +2,9 @@
 import ./carriers { Carriers, Hold }
 import ./figure { Figure }
 import ./geometry { Point, Pose, origin, point, rotated, tilt }
+import ./physics
 import ./refusal { Reason, Refusal, check_reach }
-import ./scene { Cue, Cutout, Gait, Goal, Scene }
+import ./scene { Cue, Cutout, Gait, Goal, Scene, World }
 import ./ticks { Span, Tick, Tween }
 import ./travel { Speed, Travel }
 
@@ -11,6 +12,7 @@ part stage/riding
 
 // Each list has an item for each of the scene's cutouts.
 pub type Stage {
+  world: World,
   cutouts: List<Cutout>,
   pub readonly now: Tick,
   pub readonly figures: List<Figure>,
@@ -26,7 +28,7 @@ type Motion {
   facing: Tween = Tween.constant(1.0),
 }
 
-type Course = still | traveling(Travel)
+type Course = still | traveling(Travel) | loose(Speed)
 
 // Shows `watch` the stage at every tick, once that tick's cues have been performed.
 pub fn play(scene: Scene, watch: fn(Stage)) {
@@ -55,7 +57,14 @@ pub fn stage_at(scene: Scene, time: Tick) -> Stage? {
 fn Stage.new(scene: Scene) -> Stage {
   figures = scene.cutouts.map(cutout => Figure(cutout))
   motions = figures.map(figure => Motion { previous: figure.pose })
-  Stage { cutouts: scene.cutouts, now: 0, figures, carriers: Carriers(figures.size), motions }
+  Stage {
+    world: scene.world,
+    cutouts: scene.cutouts,
+    now: 0,
+    figures,
+    carriers: Carriers(figures.size),
+    motions,
+  }
 }
 
 // What a thing's own movements are measured from: its carrier, or else the stage.
@@ -87,10 +96,11 @@ fn Stage.follow_carrier(edit self, thing: Size) {
 fn Stage.move_by_itself(edit self, thing: Size) {
   frame = @frame_of(thing)
   edit figure = @figures[thing]
-  motion = @motions[thing]
-  match motion.course {
+  edit motion = @motions[thing]
+  match edit motion.course {
     :still => {}
     :traveling(travel) => figure.pose.position += rotated(travel.step(@now), frame.angle)
+    :loose(speed) => physics.drift(@world, @cutouts[thing], @now, edit figure.pose, edit speed)
   }
 
   figure.pose.angle += motion.turn.step(@now)
@@ -107,6 +117,7 @@ fn Stage.perform(edit self, cue: Cue) {
     :turn_around => @turn_around(cue)
     :board(carrier) => @board(cue, carrier)
     :step_off(landing) => @step_off(cue, landing)
+    :fall_off => @release(cue.subject)
   }
 }
 
@@ -115,6 +126,18 @@ fn Stage.change_carrier(edit self, thing: Size, hold: Hold?) {
   @carriers.set(thing, hold) catch _ { fail Reason.would_carry_itself }
   @motions[thing].course = :still
   @motions[thing].turn = Tween.constant(0.0)
+}
+
+fn Stage.release(edit self, thing: Size) {
+  claim if succeeds {
+    @carriers.holds[thing] is none
+      and @motions[thing].course is :loose(speed)
+      and identical(speed, (old self).speed_of(thing))
+  }
+
+  if @carriers.holds[thing] is none { fail Reason.not_carried }
+  @change_carrier(thing, none)
+  @motions[thing].course = :loose(@speed_of(thing))
 }
 
 fn Stage.start_move(edit self, cue: Cue, gait: Gait, goal: Goal) {

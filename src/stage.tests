@@ -110,3 +110,21 @@ test "other impossible steps are refused" {
   )
   expect refusal_of(ferry + "at 1 {cue}") == "at 1 s, '{cue}' is refused: {reason}"
 }
+
+test "a thing that falls off has the speed of every carrier beneath it, and its own" {
+  stage = at(
+    300,
+    ferry + """
+      gravity 100
+      at 0 girl boards turtle
+      at 1 turtle glides by 200 0 in 2
+      at 1 girl glides by 0 -40 in 2
+      at 1 bird glides by 6 0 in 2
+      at 2 bird falls off
+      at 2 turtle moves to 0 0
+      """,
+  )
+
+  // It leaves 183 10 with a velocity of 103 -20, and gravity adds 50 in that second.
+  expect stage.place("bird") == "286 40"
+}

@@ -3,13 +3,16 @@ import markup
 import ./animation { transformed }
 import ./film { Film, Reel }
 import ./geometry { Point, decimal }
-import ./scene { Cutout, Scene, Shape }
+import ./physics { wave_height, wave_length }
+import ./scene { Cutout, Scene, Shape, Water }
 
 pub fn draw(scene: Scene, film: Film) -> Text {
   var layers = List<Html>()
   for thing, cutout in scene.cutouts { layers.push(draw_cutout(cutout, film.reels[thing])) }
 
-  (width, height) = (scene.size.x, scene.size.y)
+  if scene.world.water is some(water) { layers.push(draw_water(water, scene.world.size, film)) }
+
+  (width, height) = (scene.world.size.x, scene.world.size.y)
   picture: Html = """
     <svg xmlns="http://www.w3.org/2000/svg" width="{width}" height="{height}" viewBox="0 0 {width} {height}">
     <title>{scene.title}</title>
@@ -28,6 +31,23 @@ fn draw_cutout(cutout: Cutout, reel: Reel) -> Html {
   body = transformed(:scale, reel.scale, "{shapes}")
   placed = transformed(:translate, reel.position, transformed(:rotate, reel.angle, body))
   "<g><title>{cutout.name}</title>{placed}</g>\n"
+}
+
+// The water is drawn over everything, and what's in it shows through. It's a wave wider than the
+// stage, so that it can slide by that much.
+fn draw_water(water: Water, size: Point, film: Film) -> Html {
+  half = wave_length / 2.0
+  var outline = "M{-wave_length},{water.level} q{half / 2.0},{2.0 * wave_height} {half},0"
+  var x = -half
+  while x < size.x {
+    outline += " t{half},0"
+    x += half
+  }
+
+  outline += " V{size.y} H{-wave_length} Z"
+  transformed(:translate, film.waves, """
+    <path d="{outline}" fill="{water.color}" opacity="0.55"/>
+    """)
 }
 
 fn draw_shape(shape: Shape) -> Html {

@@ -1,0 +1,99 @@
+// How a released thing falls or floats. Only its base meets the ground and the water.
+import math { tau }
+import ./geometry { Point, Pose, point, tilt }
+import ./refusal { slack }
+import ./scene { Cutout, Water, World }
+import ./ticks { Tick, tick_seconds }
+import ./travel { Speed }
+
+// These are the rates, per second, at which speed is lost.
+const water_drag = 5.0
+const ground_drag = 6.0
+
+const bounce = 0.3  // This share of its speed is left after a thing hits the ground.
+const least_bounce = 15.0
+const righting = 40.0  // This is the stiffness of the spring that stands a landed thing upright.
+
+// A thing that doesn't float is fully under water at this depth, which bears this share of it.
+const sinker_depth = 20.0
+const sinker_lift = 0.5
+
+pub const wave_height = 2.5
+pub const wave_length = 120.0
+pub const wave_period: Tick = 300
+
+// Moves a thing on by the tick that ends now.
+pub fn drift(world: World, cutout: Cutout, now: Tick, edit pose: Pose, edit speed: Speed) {
+  (from, velocity) = (pose.position, speed.velocity)
+  speed.velocity.y += world.gravity * cutout.weight.pull * tick_seconds
+  drag(edit speed, cutout.weight.air_drag, flow: world.wind)
+  if world.water is some(water) {
+    soak(world, cutout, from.y - surface(water, from.x, now), pose.angle, edit speed)
+  }
+
+  // The mean velocity over the tick makes a free fall an exact parabola.
+  pose.position += (velocity + speed.velocity) / 2.0 * tick_seconds
+  pose.angle += speed.spin * tick_seconds
+  meet_ground(world, from, edit pose, edit speed)
+}
+
+fn drag(edit speed: Speed, rate: F64, flow: F64) {
+  kept = (-rate * tick_seconds).exp()
+  speed.velocity = point(flow, 0.0).mix(speed.velocity, kept)
+  speed.spin *= kept
+}
+
+fn stand_upright(edit speed: Speed, angle: F64) {
+  speed.spin -= righting * tilt(angle) * tick_seconds
+}
+
+pub fn wave_shift(now: Tick) -> F64 { wave_length * F64(now % wave_period) / F64(wave_period) }
+
+fn surface(water: Water, x: F64, now: Tick) -> F64 {
+  phase = (x - wave_shift(now)) / wave_length
+  water.level + wave_height * (tau * phase.floor_mod(1.0)).sin()
+}
+
+fn soak(world: World, cutout: Cutout, depth: F64, angle: F64, edit speed: Speed) {
+  if depth <= 0.0 { return }
+
+  // At its draft, the water bears a floater's whole weight.
+  lift = match cutout.draft {
+    some(draft) => min(depth / draft, 2.0)
+    none => sinker_lift * min(depth / sinker_depth, 1.0)
+  }
+
+  speed.velocity.y -= world.gravity * cutout.weight.pull.abs() * lift * tick_seconds
+  drag(edit speed, water_drag, flow: world.current)
+  stand_upright(edit speed, angle)
+}
+
+fn meet_ground(world: World, from: Point, edit pose: Pose, edit speed: Speed) {
+  for ground in world.grounds {
+    x = pose.position.x
+    hits_side = (from.x < ground.left <= x) or (x <= ground.right < from.x)
+    if hits_side and from.y > ground.top + slack {
+      pose.position.x = from.x
+      speed.velocity.x *= -bounce
+    }
+  }
+
+  // A thing that was released below the top of the ground rests there, and doesn't jump up to it.
+  floor = max(ground_under(world, pose.position.x), from.y)
+  if pose.position.y <= floor { return }
+
+  pose.position.y = floor
+  rebound = speed.velocity.y * bounce
+  speed.velocity.y = if rebound < least_bounce { 0.0 } else { -rebound }
+  drag(edit speed, ground_drag, flow: 0.0)
+  stand_upright(edit speed, pose.angle)
+}
+
+fn ground_under(world: World, x: F64) -> F64 {
+  var top = world.size.y
+  for ground in world.grounds {
+    if ground.left <= x <= ground.right { top = min(top, ground.top) }
+  }
+
+  top
+}
