@@ -13,6 +13,14 @@ pub fn transformed(kind: Transform, track: Track, inside: Html) -> Html {
   "<g transform=\"{kind.name}({numbers(track.keys[0].values)})\">{player}\n{inside}</g>"
 }
 
+// A quadratic curve, from a track of its three points.
+pub fn curve(track: Track) -> Html {
+  player = animate("animate attributeName=\"d\"", track, curve_commands)
+  "<path d=\"{curve_commands(track.keys[0].values)}\">{player}</path>"
+}
+
+fn curve_commands(values: [F64]) -> Text { "M{numbers(values[..2])}Q{numbers(values[2..])}" }
+
 fn numbers(values: [F64]) -> Text { values.map(value => decimal(value, 3)).join(",") }
 
 // Html's templates refuse any data in an animation's values. This gives `any_html` only numbers

@@ -1,48 +1,77 @@
 // Reads a line such as "at 2 girl walks to 300 400 in 1.5", from after its "at".
-import ./scene { Action, Cue, Gait, Goal }
+import ./scene { Action, Cue, Cutout, Gait, Goal, Hand }
 import ./ticks { Span, Tick }
 import ./words { Words }
 
 const usual_duration = 50
 
-pub type Names = Map<Text, Size>
+// The cutouts that a cue can mention.
+pub data Cast { numbers: read Map<Text, Size>, cutouts: [Cutout] }
 
-pub fn read_cue(edit words: Words, names: Names) -> Cue {
+pub fn read_cue(edit words: Words, cast: Cast) -> Cue {
   start = words.time()
   sentence = words.unread()
-  subject = read_thing(edit words, names)
-  action = read_action(edit words, names)
+  subject = read_thing(edit words, cast)
+  action = read_action(edit words, cast, subject)
   duration = read_duration(edit words, action)
   Cue { line: words.line, sentence, span: Span { start, end: start + duration }, subject, action }
 }
 
 fn read_duration(edit words: Words, action: Action) -> Tick {
   match action {
-    :move(_, _) | :turn(_) | :turn_around | :board(_) | :step_off(_) => if words.eat("in") {
+    :move(_, _) | :turn(_) | :turn_around | :board(_) | :step_off(_) | :swing(_, _) => if words.eat(
+      "in"
+    ) {
       words.duration()
     } else {
       usual_duration
     }
-    :fall_off => 0
+    :fall_off | :pick_up(_, _) | :let_go(_) => 0
   }
 }
 
-fn read_thing(edit words: Words, names: Names) -> Size {
-  words.next("the name of a cutout above", word => names.get(word))
+fn read_thing(edit words: Words, cast: Cast) -> Size {
+  words.next("the name of a cutout above", word => cast.numbers.get(word))
 }
 
-fn read_action(edit words: Words, names: Names) -> Action {
+fn read_action(edit words: Words, cast: Cast, subject: Size) -> Action {
   if words.eat("turns around") { return :turn_around }
   if words.eat("turns to") { return :turn(words.number()) }
   if words.eat("steps aboard") or words.eat("boards") {
-    return :board(read_thing(edit words, names))
+    return :board(read_thing(edit words, cast))
   }
 
   if words.eat("steps off to") { return :step_off(words.point()) }
   if words.eat("falls off") { return :fall_off }
+  if words.eat("lets go of") { return :let_go(read_thing(edit words, cast)) }
+  if words.eat("picks up") {
+    return :pick_up(read_thing(edit words, cast), read_taker(edit words, "with", cast, subject))
+  }
 
-  gait = words.next("an action, such as 'moves' or 'turns to'", word => Gait.from_name(word))
+  if words.eat("swings") {
+    hand = read_hand(edit words, cast, subject)
+    words.keyword("to")
+    return :swing(hand, words.point())
+  }
+
+  gait = words.next("an action, such as 'moves' or 'picks up'", word => Gait.from_name(word))
   :move(gait, read_goal(edit words))
+}
+
+fn read_hand(edit words: Words, cast: Cast, owner: Size) -> Hand {
+  cutout = cast.cutouts[owner]
+  arm = words.next(
+    "an arm of {cutout.name}",
+    word => cutout.arms.find_where(each => each.name == word),
+  )
+  Hand { owner, arm }
+}
+
+// The hand that takes a thing is named after the preposition, or else is its owner's first.
+fn read_taker(edit words: Words, preposition: Str, cast: Cast, owner: Size) -> Hand {
+  cutout = cast.cutouts[owner]
+  if cutout.arms.is_empty() { fail words.mistake("{cutout.name} has no arms") }
+  if words.eat(preposition) { read_hand(edit words, cast, owner) } else { Hand { owner, arm: 0 } }
 }
 
 fn read_goal(edit words: Words) -> Goal {

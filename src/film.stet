@@ -1,7 +1,8 @@
 // A recording of the stage. A still picture is a film with one frame.
 import ./figure { Figure }
+import ./geometry { mirrored, point }
 import ./physics { wave_length, wave_period, wave_shift }
-import ./scene { Scene }
+import ./scene { Cutout, Scene }
 import ./stage { Stage, play, stage_at }
 import ./ticks { Tick }
 import ./track { Track }
@@ -16,7 +17,13 @@ pub data Film {
   waves: Track,  // This is how far the water has slid. It's one wave long, and repeats by itself.
 }
 
-pub data Reel { position: Track, angle: Track, scale: Track }
+pub data Reel { position: Track, angle: Track, scale: Track, arms: List<ArmReel> }
+
+// The curve has three points: the shoulder, the elbow that it bends toward, and the hand.
+pub data ArmReel { curve: Track, hand: Track }
+
+// The elbow hangs by this share of the reach that isn't in use.
+const sag = 0.45
 
 pub fn Film.of_scene(scene: Scene) -> Film {
   var film = Film.blank(scene)
@@ -35,23 +42,36 @@ pub fn Film.of_moment(scene: Scene, time: Tick) -> Film? {
 }
 
 fn Film.blank(scene: Scene) -> Film {
-  Film { reels: scene.cutouts.map(_ => Reel.blank()), waves: Track(place_tolerance) }
+  Film { reels: scene.cutouts.map(cutout => Reel.blank(cutout)), waves: Track(place_tolerance) }
 }
 
 fn Film.record(edit self, stage: Stage) {
-  for thing, edit reel in @reels { reel.record(stage.now, stage.figures[thing]) }
+  for thing, edit reel in @reels {
+    reel.record(stage.now, stage.cutouts[thing], stage.figures[thing])
+  }
 }
 
-fn Reel.blank() -> Reel {
+fn Reel.blank(cutout: Cutout) -> Reel {
   Reel {
     position: Track(place_tolerance),
     angle: Track(angle_tolerance),
     scale: Track(facing_tolerance),
+    arms: cutout.arms.map(_ => ArmReel {
+      curve: Track(place_tolerance),
+      hand: Track(place_tolerance),
+    }),
   }
 }
 
-fn Reel.record(edit self, now: Tick, figure: Figure) {
+fn Reel.record(edit self, now: Tick, cutout: Cutout, figure: Figure) {
   @position.record(now, [figure.pose.position.x, figure.pose.position.y])
   @angle.record(now, [figure.pose.angle])
   @scale.record(now, [figure.facing, 1.0])
+  for number, arm in cutout.arms {
+    (shoulder, offset) = (mirrored(arm.shoulder, figure.facing), figure.hands[number])
+    elbow = shoulder + offset / 2.0 + point(0.0, sag * (arm.reach - offset.length()))
+    hand = shoulder + offset
+    @arms[number].curve.record(now, [shoulder.x, shoulder.y, elbow.x, elbow.y, hand.x, hand.y])
+    @arms[number].hand.record(now, [hand.x, hand.y])
+  }
 }

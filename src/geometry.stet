@@ -12,6 +12,8 @@ pub fn rotated(offset: Point, angle: F64) -> Point {
   offset.rotate(point(radians.cos(), radians.sin()))
 }
 
+pub fn mirrored(offset: Point, facing: F64) -> Point { point(offset.x * facing, offset.y) }
+
 // The angle without its whole turns, from -180 to 180.
 pub fn tilt(angle: F64) -> F64 { angle - 360.0 * (angle / 360.0).round() }
 

@@ -10,6 +10,10 @@ pub type Reason =
   | would_carry_itself
   | no_deck
   | not_carried
+  | not_held
+  | hand_full
+  | hand_late
+  | in_hand
 
 pub fn Refusal.message(self) -> Text {
   "at {in_seconds(@cue.span.start)} s, '{@cue.sentence}' is refused: {@reason.message()}"
@@ -25,6 +29,10 @@ fn Reason.message(self) -> Text {
     :would_carry_itself => "something would be carrying itself"
     :no_deck => "there's no deck to stand on"
     :not_carried => "it isn't being carried"
+    :not_held => "they aren't holding it"
+    :hand_full => "that hand is full"
+    :hand_late => "that hand has had no time to get there"
+    :in_hand => "it's being held"
   }
 }
 

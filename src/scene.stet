@@ -1,6 +1,6 @@
 // What the author wrote.
 import colors { Color }
-import ./geometry { Point, point }
+import ./geometry { Point, origin, point }
 import ./ticks { Span, Tick }
 
 const closing_pause = 200
@@ -37,6 +37,8 @@ pub data Cutout {
   name: Text,  // Scenery has an empty name, so no cue can mention it.
   start: Point,
   shapes: List<Shape> = [],
+  arms: List<Arm> = [],
+  grip: Point = origin,  // This is where a hand holds it.
   deck: Deck? = none,
   stride: F64 = 60.0,  // This is how far it can step, to get on or off a deck.
   weight: Weight = :falls,
@@ -49,6 +51,17 @@ pub table Weight | pull: F64 | air_drag: F64 {
   flutters       | 0.15      | 2.0
   rises          | -0.15     | 1.5
 }
+
+pub data Arm {
+  name: Text,
+  color: Color,
+  width: F64,
+  shoulder: Point,
+  rest: Point,  // This is where the hand starts, measured from the shoulder.
+  reach: F64,
+}
+
+pub data Hand { owner: Size, arm: Size }
 
 // A level line that others can stand on. It's centered, so turning around doesn't move it.
 pub data Deck { width: F64, y: F64 }
@@ -74,6 +87,9 @@ pub type Action =
   | board(carrier: Size)
   | step_off(landing: Point)
   | fall_off
+  | swing(hand: Hand, to: Point)
+  | pick_up(item: Size, hand: Hand)
+  | let_go(item: Size)
 
 pub type Gait = moves | glides | walks | hops
 pub type Goal = to(Point) | by(Point)

@@ -1,11 +1,12 @@
 // Reads a scene file. README.md describes the format.
-import ./cues { Names, read_cue }
+import ./cues { Cast, read_cue }
 import ./geometry { Point, origin, point }
-import ./scene { Cutout, Deck, Ground, Mistake, Outline, Scene, Shape, Water, World }
+import ./refusal { check_reach }
+import ./scene { Arm, Cutout, Deck, Ground, Mistake, Outline, Scene, Shape, Water, World }
 import ./ticks { in_seconds }
 import ./words { Words }
 
-type Reader { scene: Scene = Scene {}, cutout_numbers: Names = Map() }
+type Reader { scene: Scene = Scene {}, cutout_numbers: Map<Text, Size> = Map() }
 
 pub fn parse(text: Str) -> Scene {
   var reader = Reader {}
@@ -34,14 +35,19 @@ fn Reader.read_line(edit self, edit words: Words) {
   } else if words.eat("length") {
     @scene.length = words.duration()
   } else if words.eat("at") {
-    @scene.cues.push(read_cue(edit words, @cutout_numbers))
+    @scene.cues.push(read_cue(edit words, Cast {
+      numbers: @cutout_numbers,
+      cutouts: @scene.cutouts,
+    }))
   } else if words.eat("scenery") {
     @scene.cutouts.push(Cutout { name: "", start: origin })
   } else if words.eat("cutout") {
     @read_cutout(edit words)
   } else if not read_world_setting(edit @scene.world, edit words) {
     edit cutout = @scene.cutouts.last() else fail words.expected("a setting, 'cutout' or 'scenery'")
-    read_part(edit cutout, edit words)
+    if cutout.is_scenery() or not read_feature(edit cutout, edit words) {
+      cutout.shapes.push(read_shape(edit words))
+    }
   }
 }
 
@@ -84,9 +90,14 @@ fn Reader.read_cutout(edit self, edit words: Words) {
   @scene.cutouts.push(Cutout { name, start: words.point() })
 }
 
-fn read_part(edit cutout: Cutout, edit words: Words) {
+// Returns false if the line is about something else.
+fn read_feature(edit cutout: Cutout, edit words: Words) -> Bool {
   if words.eat("deck") {
     cutout.deck = Deck { width: words.length(), y: read_height(edit words) }
+  } else if words.eat("arm") {
+    read_arm(edit cutout, edit words)
+  } else if words.eat("grip") {
+    cutout.grip = words.point()
   } else if words.eat("stride") {
     cutout.stride = words.length()
   } else if words.eat("floats") {
@@ -96,8 +107,29 @@ fn read_part(edit cutout: Cutout, edit words: Words) {
   } else if words.eat("rises") {
     cutout.weight = :rises
   } else {
-    cutout.shapes.push(read_shape(edit words))
+    return false
   }
+
+  true
+}
+
+fn read_arm(edit cutout: Cutout, edit words: Words) {
+  (name, color, width) = (words.name(), words.color(), words.length())
+  if cutout.arms.any(arm => arm.name == name) {
+    fail words.mistake("there's already an arm named {name}")
+  }
+
+  words.keyword("from")
+  shoulder = words.point()
+  words.keyword("to")
+  rest = words.point() - shoulder
+  words.keyword("reach")
+  reach = words.length()
+  check_reach(rest.length(), reach) catch _ {
+    fail words.mistake("the hand rests beyond its reach")
+  }
+
+  cutout.arms.push(Arm { name, color, width, shoulder, rest, reach })
 }
 
 type ShapeWord = circle | ellipse | rectangle | polygon | path | stroke

@@ -63,3 +63,13 @@ test "a cue needs a known cutout, and a time within the scene" {
 test "a scene with no length ends two seconds after its last movement" {
   expect parse("cutout a at 0 0\nat 1 a moves by 1 1 in 5\nat 2 a turns around").end() == 800
 }
+
+test "arms are checked as they're read" {
+  (lines, message) = each(
+    ("arm paw red 1 from 0 0 to 0 1 reach 5", "3: there's already an arm named paw"),
+    ("arm tail red 1 from 0 0 to 0 6 reach 5", "3: the hand rests beyond its reach"),
+    ("at 0 a swings tail to 0 0", "3: expected an arm of a, but found 'tail'"),
+    ("cutout b at 0 0\nat 0 b picks up a", "4: b has no arms"),
+  )
+  expect mistake_in("cutout a at 0 0\narm paw red 1 from 0 0 to 3 4 reach 5\n{lines}") == message
+}

@@ -1,19 +1,19 @@
 // Plays a scene, a tick at a time.
 import ./carriers { Carriers, Hold }
 import ./figure { Figure }
-import ./geometry { Point, Pose, origin, point, rotated, tilt }
+import ./geometry { Point, Pose, mirrored, origin, point, rotated, tilt }
 import ./physics
-import ./refusal { Reason, Refusal, check_reach }
-import ./scene { Cue, Cutout, Gait, Goal, Scene, World }
-import ./ticks { Span, Tick, Tween }
+import ./refusal { Reason, Refusal, check_reach, slack }
+import ./scene { Arm, Cue, Cutout, Gait, Goal, Hand, Scene, World }
+import ./ticks { Span, Tick, Tween, ease }
 import ./travel { Speed, Travel }
 
-part stage/riding
+part stage/hands, stage/riding
 
 // Each list has an item for each of the scene's cutouts.
 pub type Stage {
   world: World,
-  cutouts: List<Cutout>,
+  pub readonly cutouts: List<Cutout>,
   pub readonly now: Tick,
   pub readonly figures: List<Figure>,
   pub readonly carriers: Carriers,
@@ -26,6 +26,7 @@ type Motion {
   course: Course = :still,
   turn: Tween = Tween.constant(0.0),
   facing: Tween = Tween.constant(1.0),
+  hands: List<HandMotion>,
 }
 
 type Course = still | traveling(Travel) | loose(Speed)
@@ -34,6 +35,7 @@ type Course = still | traveling(Travel) | loose(Speed)
 pub fn play(scene: Scene, watch: fn(Stage)) {
   var stage = Stage(scene), next = 0
   for now in 0..=scene.end() {
+    stage.prepare(scene.cues[next..])
     stage.advance(now)
     while scene.cues.get(next) is some(cue) and cue.span.start == now {
       stage.perform(cue) catch reason { fail Refusal { cue, reason } }
@@ -56,7 +58,11 @@ pub fn stage_at(scene: Scene, time: Tick) -> Stage? {
 
 fn Stage.new(scene: Scene) -> Stage {
   figures = scene.cutouts.map(cutout => Figure(cutout))
-  motions = figures.map(figure => Motion { previous: figure.pose })
+  motions = scene.cutouts.map(cutout => Motion {
+    previous: Pose { position: cutout.start },
+    hands: cutout.arms.map(arm => HandMotion(arm)),
+  })
+
   Stage {
     world: scene.world,
     cutouts: scene.cutouts,
@@ -78,13 +84,19 @@ fn Stage.speed_of(self, thing: Size) -> Speed {
   Speed.between(@motions[thing].previous, @figures[thing].pose)
 }
 
+// Everything moves after what it follows. So a hand that may be holding something moves before the
+// bodies do, and one that's fetching something moves after them.
 fn Stage.advance(edit self, now: Tick) {
   @now = now
+  @move_hands(errand => errand is not :fetching(_))
   for thing in @carriers.carriers_first() {
     @motions[thing].previous = @figures[thing].pose
     @follow_carrier(thing)
     @move_by_itself(thing)
+    @keep_in_hand(thing)
   }
+
+  @move_hands(errand => errand is :fetching(_))
 }
 
 fn Stage.follow_carrier(edit self, thing: Size) {
@@ -118,11 +130,15 @@ fn Stage.perform(edit self, cue: Cue) {
     :board(carrier) => @board(cue, carrier)
     :step_off(landing) => @step_off(cue, landing)
     :fall_off => @release(cue.subject)
+    :swing(hand, to) => @swing(hand, to, cue.span)
+    :pick_up(item, hand) => @grasp(hand, item)
+    :let_go(item) => @let_go(cue.subject, item)
   }
 }
 
 // Any movement that the thing was making ends, since it was measured from the old carrier.
 fn Stage.change_carrier(edit self, thing: Size, hold: Hold?) {
+  if @hand_holding(thing) is some(hand) { @send_back(hand) }
   @carriers.set(thing, hold) catch _ { fail Reason.would_carry_itself }
   @motions[thing].course = :still
   @motions[thing].turn = Tween.constant(0.0)
@@ -141,6 +157,7 @@ fn Stage.release(edit self, thing: Size) {
 }
 
 fn Stage.start_move(edit self, cue: Cue, gait: Gait, goal: Goal) {
+  if @hand_holding(cue.subject) is not none { fail Reason.in_hand }
   shift = match goal {
     :to(place) => place - @frame_of(cue.subject).from_stage(@figures[cue.subject].pose.position)
     :by(amount) => amount

@@ -128,3 +128,62 @@ test "a thing that falls off has the speed of every carrier beneath it, and its 
   // It leaves 183 10 with a velocity of 103 -20, and gravity adds 50 in that second.
   expect stage.place("bird") == "286 40"
 }
+
+const picnic = """
+  gravity 100
+  cutout girl at 0 100
+    arm right tan 4 from 10 -60 to 10 -30 reach 50
+    arm left tan 4 from -10 -60 to -10 -30 reach 50
+  cutout basket at 40 100
+    grip 0 -20
+    deck 10 at -5
+  cutout apple at -10 80
+
+  """
+
+const right_hand = Hand { owner: 0, arm: 0 }
+
+test "a hand eases out to a thing, and brings it back" {
+  stages = [40, 55, 70, 100, 130, 160].map(time => at(time, picnic + "at 1 girl picks up basket"))
+  expect stages.map(stage => rounded(stage.palm_of(right_hand)))
+    == ["10 70", "14.69 71.56", "25 75", "40 80", "25 75", "10 70"]
+  expect stages.map(stage => stage.place("basket"))
+    == ["40 100", "40 100", "40 100", "40 100", "25 95", "10 90"]
+}
+
+test "a held thing swings across as its carrier turns around, and turns about its grip" {
+  text = picnic + "at 0 girl picks up basket\nat 1 girl turns around\nat 2 basket turns to 90"
+  expect at(200, text).place("basket") == "-10 90" and at(300, text).place("basket") == "-30 70"
+}
+
+test "a thing that's let go in mid-swing is thrown, and can be caught" {
+  text = picnic + """
+    at 0 girl picks up apple
+    at 1 girl swings right to 10 -70 in 1
+    at 1.5 girl lets go of apple
+    at 2.7 girl picks up apple with left
+    """
+
+  // It leaves 10 50 at 60 a second, so it tops out 18 higher.
+  expect at(210, text).place("apple") == "10 32" and at(400, text).place("apple") == "-10 70"
+}
+
+test "what hands can't do is refused" {
+  (cues, reason) = each(
+    ("at 1 girl picks up apple", "that hand is full"),
+    ("at 1 girl lets go of apple", "they aren't holding it"),
+    ("at 1 apple lets go of basket", "they aren't holding it"),
+    ("at 1 basket moves by 1 1", "it's being held"),
+    ("at 1 girl steps aboard basket", "something would be carrying itself"),
+    ("at 1 girl swings left to -10 0", "the distance is 60, and the reach is only 50"),
+    (
+      "at 0 apple moves by 0 11\nat 1 girl picks up apple with left",
+      "the distance is 51, and the reach is only 50",
+    ),
+    (
+      "at 1 girl lets go of basket\nat 1 girl picks up apple",
+      "that hand has had no time to get there",
+    ),
+  )
+  expect refusal_of(picnic + "at 0 girl picks up basket\n{cues}").ends_with("refused: {reason}")
+}

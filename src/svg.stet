@@ -1,10 +1,10 @@
 // Draws a scene as SVG.
 import markup
-import ./animation { transformed }
-import ./film { Film, Reel }
+import ./animation { curve, transformed }
+import ./film { ArmReel, Film, Reel }
 import ./geometry { Point, decimal }
 import ./physics { wave_height, wave_length }
-import ./scene { Cutout, Scene, Shape, Water }
+import ./scene { Arm, Cutout, Scene, Shape, Water }
 
 pub fn draw(scene: Scene, film: Film) -> Text {
   var layers = List<Html>()
@@ -28,9 +28,19 @@ fn draw_cutout(cutout: Cutout, reel: Reel) -> Html {
   shapes = cutout.shapes.map(draw_shape)
   if cutout.is_scenery() { return "{shapes}" }
 
-  body = transformed(:scale, reel.scale, "{shapes}")
+  var body = transformed(:scale, reel.scale, "{shapes}")
+  for number, arm in cutout.arms { body.add(draw_arm(arm, reel.arms[number])) }
   placed = transformed(:translate, reel.position, transformed(:rotate, reel.angle, body))
   "<g><title>{cutout.name}</title>{placed}</g>\n"
+}
+
+fn draw_arm(arm: Arm, reel: ArmReel) -> Html {
+  hand =
+    transformed(:translate, reel.hand, "<circle r=\"{arm.width * 0.75}\" fill=\"{arm.color}\"/>")
+  """
+    <g fill="none" stroke="{arm.color}" stroke-width="{arm.width}" stroke-linecap="round">{curve(reel.curve)}</g>
+    {hand}
+    """
 }
 
 // The water is drawn over everything, and what's in it shows through. It's a wave wider than the

@@ -1,0 +1,124 @@
+// Hands ease toward what they're about to take, so that nothing has to jump into them.
+part of stage
+
+// A hand sets out this long before it's needed, and takes as long to come back.
+const reaching_time: Tick = 60
+
+// A hand eases from where it was when its errand began to wherever the errand needs it now.
+type HandMotion { errand: Errand, span: Span, from: Point, rest: Swing }
+
+type Errand = resting | fetching(item: Size)
+
+// The movement of a hand's resting place, measured from the shoulder as the cutout is drawn.
+type Swing { span: Span, from: Point, to: Point }
+
+fn Swing.at(self, now: Tick) -> Point { @from.mix(@to, ease(@span.progress(now))) }
+
+fn HandMotion.new(arm: Arm) -> HandMotion {
+  (span, from) = (Span { start: 0, end: 0 }, arm.rest)
+  HandMotion { errand: :resting, span, from, rest: Swing { span, from, to: from } }
+}
+
+fn hold_in(hand: Hand) -> Hold { Hold { carrier: hand.owner, hand: hand.arm } }
+
+fn Stage.hand_holding(self, item: Size) -> Hand? {
+  hold = try @carriers.holds[item]
+  Hand { owner: hold.carrier, arm: try hold.hand }
+}
+
+fn Stage.is_full(self, hand: Hand) -> Bool { @carriers.holds.has(hold_in(hand)) }
+
+fn Stage.reach_of(self, hand: Hand) -> F64 { @cutouts[hand.owner].arms[hand.arm].reach }
+
+fn Stage.shoulder_of(self, hand: Hand) -> Point {
+  @figures[hand.owner].to_stage(@cutouts[hand.owner].arms[hand.arm].shoulder)
+}
+
+fn Stage.palm_of(self, hand: Hand) -> Point {
+  figure = @figures[hand.owner]
+  @shoulder_of(hand) + rotated(figure.hands[hand.arm], figure.pose.angle)
+}
+
+fn Stage.grip_of(self, item: Size) -> Point { @figures[item].to_stage(@cutouts[item].grip) }
+
+// Sends hands toward the cues that are coming up. A hand that's busy starts as soon as it's free.
+fn Stage.prepare(edit self, upcoming: [Cue]) {
+  for cue in upcoming {
+    due = cue.span.start
+    if due - @now > reaching_time { break }
+    if cue.action is :pick_up(item, hand) { @fetch(hand, item, due) }
+  }
+}
+
+fn Stage.is_idle(self, hand: Hand) -> Bool {
+  @motions[hand.owner].hands[hand.arm].errand is :resting
+}
+
+fn Stage.fetch(edit self, hand: Hand, item: Size, due: Tick) {
+  if @is_idle(hand) and not @is_full(hand) { @send(hand, :fetching(item), due) }
+}
+
+fn Stage.send(edit self, hand: Hand, errand: Errand, due: Tick) {
+  edit motion = @motions[hand.owner].hands[hand.arm]
+  motion.errand = errand
+  motion.span = Span { start: @now, end: due }
+  motion.from = @figures[hand.owner].hands[hand.arm]
+}
+
+fn Stage.send_back(edit self, hand: Hand) { @send(hand, :resting, @now + reaching_time) }
+
+fn Stage.move_hands(edit self, is_chosen: fn(Errand) -> Bool) {
+  for owner in 0..@motions.size {
+    for arm in 0..@motions[owner].hands.size {
+      if is_chosen(@motions[owner].hands[arm].errand) { @move_hand(Hand { owner, arm }) }
+    }
+  }
+}
+
+fn Stage.move_hand(edit self, hand: Hand) {
+  motion = @motions[hand.owner].hands[hand.arm]
+  goal = match motion.errand {
+    :resting => mirrored(motion.rest.at(@now), @motions[hand.owner].facing.at(@now))
+    :fetching(item) => @stretch_toward(hand, @grip_of(item))
+  }
+
+  @figures[hand.owner].hands[hand.arm] = motion.from.mix(goal, ease(motion.span.progress(@now)))
+}
+
+// The offset from the shoulder that brings a hand as near as it can get to a place on the stage.
+fn Stage.stretch_toward(self, hand: Hand, place: Point) -> Point {
+  offset = rotated(place - @shoulder_of(hand), -@figures[hand.owner].pose.angle)
+  (distance, reach) = (offset.length(), @reach_of(hand))
+  if distance > reach { offset * (reach / distance) } else { offset }
+}
+
+// A held thing hangs from its grip, so that's what it turns about.
+fn Stage.keep_in_hand(edit self, item: Size) {
+  hand = @hand_holding(item) else return
+  @figures[item].pose.position += @palm_of(hand) - @grip_of(item)
+}
+
+fn Stage.grasp(edit self, hand: Hand, item: Size) {
+  if @is_full(hand) { fail Reason.hand_full }
+  check_reach((@grip_of(item) - @shoulder_of(hand)).length(), @reach_of(hand))
+  if not (@grip_of(item) - @palm_of(hand)).length() <= 2.0 * slack { fail Reason.hand_late }
+  @change_carrier(item, hold_in(hand))
+  @send_back(hand)
+}
+
+fn Stage.hand_of(self, owner: Size, item: Size) -> Hand? {
+  hand = try @hand_holding(item)
+  if hand.owner == owner { hand } else { none }
+}
+
+fn Stage.let_go(edit self, owner: Size, item: Size) {
+  if @hand_of(owner, item) is none { fail Reason.not_held }
+  @release(item)
+}
+
+fn Stage.swing(edit self, hand: Hand, to: Point, span: Span) {
+  offset = to - @cutouts[hand.owner].arms[hand.arm].shoulder
+  check_reach(offset.length(), @reach_of(hand))
+  edit rest = @motions[hand.owner].hands[hand.arm].rest
+  rest = Swing { span, from: rest.at(@now), to: offset }
+}
