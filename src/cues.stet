@@ -26,7 +26,7 @@ fn read_duration(edit words: Words, action: Action) -> Tick {
     } else {
       usual_duration
     }
-    :fall_off | :pick_up(_, _) | :let_go(_) => 0
+    :fall_off | :pick_up(_, _) | :let_go(_) | :hand_over(_, _) | :put_on(_, _) => 0
   }
 }
 
@@ -46,6 +46,19 @@ fn read_action(edit words: Words, cast: Cast, subject: Size) -> Action {
   if words.eat("lets go of") { return :let_go(read_thing(edit words, cast)) }
   if words.eat("picks up") {
     return :pick_up(read_thing(edit words, cast), read_taker(edit words, "with", cast, subject))
+  }
+
+  if words.eat("hands") {
+    item = read_thing(edit words, cast)
+    words.keyword("to")
+    receiver = read_thing(edit words, cast)
+    return :hand_over(item, read_taker(edit words, "into", cast, receiver))
+  }
+
+  if words.eat("puts") {
+    item = read_thing(edit words, cast)
+    words.keyword("on")
+    return :put_on(item, read_thing(edit words, cast))
   }
 
   if words.eat("swings") {

@@ -90,6 +90,8 @@ pub type Action =
   | swing(hand: Hand, to: Point)
   | pick_up(item: Size, hand: Hand)
   | let_go(item: Size)
+  | hand_over(item: Size, taker: Hand)
+  | put_on(item: Size, carrier: Size)
 
 pub type Gait = moves | glides | walks | hops
 pub type Goal = to(Point) | by(Point)

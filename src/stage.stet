@@ -4,11 +4,11 @@ import ./figure { Figure }
 import ./geometry { Point, Pose, mirrored, origin, point, rotated, tilt }
 import ./physics
 import ./refusal { Reason, Refusal, check_reach, slack }
-import ./scene { Arm, Cue, Cutout, Gait, Goal, Hand, Scene, World }
-import ./ticks { Span, Tick, Tween, ease }
+import ./scene { Arm, Cue, Cutout, Deck, Gait, Goal, Hand, Scene, World }
+import ./ticks { Span, Tick, Tween, ease, tick_seconds }
 import ./travel { Speed, Travel }
 
-part stage/hands, stage/riding
+part stage/giving, stage/hands, stage/riding
 
 // Each list has an item for each of the scene's cutouts.
 pub type Stage {
@@ -84,18 +84,22 @@ fn Stage.speed_of(self, thing: Size) -> Speed {
   Speed.between(@motions[thing].previous, @figures[thing].pose)
 }
 
-// Everything moves after what it follows. So a hand that may be holding something moves before the
-// bodies do, and one that's fetching something moves after them.
+// Everything moves after what it follows: a body after its carrier, a giving hand after the body
+// that it gives to, and a fetching hand last.
 fn Stage.advance(edit self, now: Tick) {
   @now = now
-  @move_hands(errand => errand is not :fetching(_))
-  for thing in @carriers.carriers_first() {
+  order = @carriers.carriers_first()
+  @move_hands(errand => errand is :resting)
+  for thing in order {
     @motions[thing].previous = @figures[thing].pose
     @follow_carrier(thing)
     @move_by_itself(thing)
-    @keep_in_hand(thing)
+    if @hand_holding(thing) is some(hand) {
+      @figures[thing].pose.position += @way_into(hand, thing)
+    }
   }
 
+  @move_giving_hands(order)
   @move_hands(errand => errand is :fetching(_))
 }
 
@@ -133,6 +137,8 @@ fn Stage.perform(edit self, cue: Cue) {
     :swing(hand, to) => @swing(hand, to, cue.span)
     :pick_up(item, hand) => @grasp(hand, item)
     :let_go(item) => @let_go(cue.subject, item)
+    :hand_over(item, taker) => @hand_over(cue.subject, item, taker)
+    :put_on(item, carrier) => @put_on(cue.subject, item, carrier)
   }
 }
 

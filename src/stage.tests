@@ -187,3 +187,57 @@ test "what hands can't do is refused" {
   )
   expect refusal_of(picnic + "at 0 girl picks up basket\n{cues}").ends_with("refused: {reason}")
 }
+
+// The bear's shoulder is level with the girl's right one, and this far from it.
+fn meeting(gap: Int) -> Text {
+  picnic + """
+    cutout bear at {10 + gap} 100
+      arm paw brown 8 from 0 -60 to 0 -20 reach 100
+      deck 20 at -40
+    at 0 girl picks up basket
+
+    """
+}
+
+test "two hands meet in between for a handover" {
+  text = meeting(120) + "at 0 apple boards basket\nat 2 girl hands basket to bear"
+  expect [140, 170, 200, 260].map(time => at(time, text).place("basket"))
+    == ["10 90", "30 75", "50 60", "130 100"]
+  expect at(200, text).place("apple") == "45 55"
+  expect rounded(at(260, text).palm_of(right_hand)) == "10 70"
+}
+
+test "a handover is refused just when the two arms can't meet" (gap: u8) {
+  for distance in [Int(gap), 150, 151] {
+    expected = if distance <= 150 {
+      "not refused"
+    } else {
+      "at 2.5 s, 'girl hands basket to bear' is refused: "
+        + "the distance is {distance}, and the reach is only 150"
+    }
+
+    expect refusal_of(meeting(distance) + "at 2.5 girl hands basket to bear") == expected
+  }
+}
+
+test "a handover at full stretch works while the two are moving" {
+  (gap, movement) = each(
+    (50, "at 1 bear glides by 200 0 in 2"),
+    (50, "at 1 bear moves by 640 0 in 4"),
+    (50, "at 1 girl moves by -640 0 in 4"),
+    (140, "at 1.5 girl turns around in 1"),
+  )
+  expect refusal_of(meeting(gap) + "{movement}\nat 2 girl hands basket to bear") == "not refused"
+}
+
+test "a thing can be passed from one hand to the other" {
+  text = meeting(0) + "at 2 girl hands basket to girl into left"
+  expect at(200, text).place("basket") == "0 60" and at(300, text).place("basket") == "-10 90"
+}
+
+test "a thing that's put on a deck goes with it" {
+  cues = "at 2 girl puts basket on bear\nat 3 bear moves by 100 0"
+  expect at(200, meeting(60) + cues).place("basket") == "60 60"
+  expect at(400, meeting(60) + cues).place("basket") == "160 60"
+  expect refusal_of(meeting(61) + cues).ends_with("the distance is 51, and the reach is only 50")
+}

@@ -7,7 +7,11 @@ const reaching_time: Tick = 60
 // A hand eases from where it was when its errand began to wherever the errand needs it now.
 type HandMotion { errand: Errand, span: Span, from: Point, rest: Swing }
 
-type Errand = resting | fetching(item: Size)
+type Errand =
+  | resting
+  | fetching(item: Size)
+  | offering(taker: Hand)
+  | setting_down(item: Size, carrier: Size, deck: Deck)
 
 // The movement of a hand's resting place, measured from the shoulder as the cutout is drawn.
 type Swing { span: Span, from: Point, to: Point }
@@ -46,7 +50,16 @@ fn Stage.prepare(edit self, upcoming: [Cue]) {
   for cue in upcoming {
     due = cue.span.start
     if due - @now > reaching_time { break }
-    if cue.action is :pick_up(item, hand) { @fetch(hand, item, due) }
+    match cue.action {
+      :pick_up(item, hand) => @fetch(hand, item, due)
+      :hand_over(item, taker) => {
+        @bring(cue.subject, item, :offering(taker), due)
+        @fetch(taker, item, due)
+      }
+      :put_on(item, carrier) if @cutouts[carrier].deck is some(deck) =>
+        @bring(cue.subject, item, :setting_down(item, carrier, deck), due)
+      else => {}
+    }
   }
 }
 
@@ -80,6 +93,8 @@ fn Stage.move_hand(edit self, hand: Hand) {
   goal = match motion.errand {
     :resting => mirrored(motion.rest.at(@now), @motions[hand.owner].facing.at(@now))
     :fetching(item) => @stretch_toward(hand, @grip_of(item))
+    :offering(taker) => @stretch_toward(hand, @meeting_place(hand, taker))
+    :setting_down(item, carrier, deck) => @stretch_toward(hand, @setting_place(item, carrier, deck))
   }
 
   @figures[hand.owner].hands[hand.arm] = motion.from.mix(goal, ease(motion.span.progress(@now)))
@@ -92,16 +107,13 @@ fn Stage.stretch_toward(self, hand: Hand, place: Point) -> Point {
   if distance > reach { offset * (reach / distance) } else { offset }
 }
 
-// A held thing hangs from its grip, so that's what it turns about.
-fn Stage.keep_in_hand(edit self, item: Size) {
-  hand = @hand_holding(item) else return
-  @figures[item].pose.position += @palm_of(hand) - @grip_of(item)
-}
+// The shift that would put the item's grip in the hand.
+fn Stage.way_into(self, hand: Hand, item: Size) -> Point { @palm_of(hand) - @grip_of(item) }
 
 fn Stage.grasp(edit self, hand: Hand, item: Size) {
   if @is_full(hand) { fail Reason.hand_full }
   check_reach((@grip_of(item) - @shoulder_of(hand)).length(), @reach_of(hand))
-  if not (@grip_of(item) - @palm_of(hand)).length() <= 2.0 * slack { fail Reason.hand_late }
+  if not @way_into(hand, item).length() <= 2.0 * slack { fail Reason.hand_late }
   @change_carrier(item, hold_in(hand))
   @send_back(hand)
 }

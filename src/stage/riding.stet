@@ -2,8 +2,8 @@
 part of stage
 
 fn Stage.board(edit self, cue: Cue, carrier: Size) {
-  landing = @landing_on(carrier, cue.subject)
-  @step(cue, landing, Hold { carrier })
+  deck = @cutouts[carrier].deck else fail Reason.no_deck
+  @step(cue, @landing_on(carrier, deck, cue.subject), Hold { carrier })
 }
 
 fn Stage.step_off(edit self, cue: Cue, landing: Point) {
@@ -19,8 +19,7 @@ fn Stage.step(edit self, cue: Cue, landing: Point, hold: Hold?) {
 }
 
 // The point of the carrier's deck that's nearest to the thing's base.
-fn Stage.landing_on(self, carrier: Size, thing: Size) -> Point {
-  deck = @cutouts[carrier].deck else fail Reason.no_deck
+fn Stage.landing_on(self, carrier: Size, deck: Deck, thing: Size) -> Point {
   pose = @figures[carrier].pose
   across = pose.from_stage(@figures[thing].pose.position).x
   pose.to_stage(point(across.clamp(-deck.width / 2.0, deck.width / 2.0), deck.y))

@@ -1,0 +1,47 @@
+// Passing a held thing to another hand, or onto a deck.
+part of stage
+
+const settling_time: Tick = 20
+
+// Sends the hand that holds the item on an errand, if the giver has it yet.
+fn Stage.bring(edit self, giver: Size, item: Size, errand: Errand, due: Tick) {
+  if @hand_of(giver, item) is some(hand) and @is_idle(hand) { @send(hand, errand, due) }
+}
+
+// The bodies have already moved in this tick, so this brings along all that these hands carry.
+fn Stage.move_giving_hands(edit self, carriers_first: [Size]) {
+  @move_hands(errand => errand is :offering(_) | :setting_down(_, _, _))
+  var shifts = List.filled(@figures.size, origin)
+  for thing in carriers_first {
+    hold = @carriers.holds[thing] else continue
+    shifts[thing] =
+      @hand_holding(thing).map(hand => @way_into(hand, thing)) else shifts[hold.carrier]
+    @figures[thing].pose.position += shifts[thing]
+  }
+}
+
+// Each arm covers a share of the gap in proportion to its reach, so they meet whenever they can.
+fn Stage.meeting_place(self, giver: Hand, taker: Hand) -> Point {
+  gap = @shoulder_of(taker) - @shoulder_of(giver)
+  @shoulder_of(giver) + gap * (@reach_of(giver) / (@reach_of(giver) + @reach_of(taker)))
+}
+
+fn Stage.hand_over(edit self, owner: Size, item: Size, taker: Hand) {
+  giver = @hand_of(owner, item) else fail Reason.not_held
+  gap = @shoulder_of(taker) - @shoulder_of(giver)
+  check_reach(gap.length(), @reach_of(giver) + @reach_of(taker))
+  @grasp(taker, item)
+}
+
+// Where a hand has to be for the item that it holds to stand on the carrier's deck.
+fn Stage.setting_place(self, item: Size, carrier: Size, deck: Deck) -> Point {
+  @landing_on(carrier, deck, item) + (@grip_of(item) - @figures[item].pose.position)
+}
+
+fn Stage.put_on(edit self, owner: Size, item: Size, carrier: Size) {
+  hand = @hand_of(owner, item) else fail Reason.not_held
+  deck = @cutouts[carrier].deck else fail Reason.no_deck
+  check_reach((@setting_place(item, carrier, deck) - @shoulder_of(hand)).length(), @reach_of(hand))
+  @change_carrier(item, Hold { carrier })
+  @settle(item, @landing_on(carrier, deck, item), Span { start: @now, end: @now + settling_time })
+}
