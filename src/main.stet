@@ -3,6 +3,7 @@ import io
 import system
 import ./film { Film }
 import ./refusal { Refusal }
+import ./roster
 import ./scene { Mistake, Scene }
 import ./script
 import ./svg
@@ -13,7 +14,8 @@ data Options {
   scene: cli.FileOrDash,  // the scene file, or - for standard input
   out: cli.File?,         // save to this file instead of printing
   at: Time?,              // draw a still picture of this moment
-}
+  who: Bool,              // list who is carrying what, instead of drawing
+} where not who or at is none, "--who can't be used with --at"
 
 Options is cli.Cli {
   scene as "SCENE", out as "-o --out FILE", at as "--at SECONDS"
@@ -23,6 +25,7 @@ type WouldOverwriteScene {}
 type AfterTheEnd { end: Tick }
 
 fn render(scene: Scene, options: Options) -> Text {
+  if options.who { return roster.list_changes(scene) }
   time = options.at else return svg.draw(scene, Film.of_scene(scene))
   still = Film.of_moment(scene, time.units) else fail AfterTheEnd { end: scene.end() }
   svg.draw(scene, still)

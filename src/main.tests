@@ -68,3 +68,42 @@ test "--at draws any moment of the scene" with scenarios {
       == CommandResult { exit_code: 2, stderr: "carry: the scene is over at 4 s\n" }
   })
 }
+
+const relay = """
+  cutout ann at 0 0
+    arm right tan 4 from 0 0 to 0 9 reach 30
+  cutout cart at 50 0
+    deck 10 at 0
+  cutout bo at 50 0
+    arm left tan 4 from 0 0 to 0 9 reach 30
+  cutout baton at 0 9
+  at 0 ann picks up baton
+  at 0.5 bo steps aboard cart
+  at 2 ann hands baton to bo
+  at 3 bo lets go of baton
+
+  """
+
+test "--who lists each change of carrier" with scenarios {
+  with_tool(() => {
+    expect run_command("- --who", input: relay).stdout == """
+      0 s: baton is held by ann (right)
+      0.5 s: bo is aboard cart
+      2 s: baton is held by bo (left)
+      3 s: baton is on its own
+
+      """
+    expect run_command("ball --who --at 1").exit_code == 2
+  })
+}
+
+test "a handover beyond reach refuses the scene, with its time and distance" with scenarios {
+  options = each("", "--who", "--at 1")
+  with_tool(() => {
+    expect run_command("- {options}", input: relay + "at 1 cart moves to 60 45") == CommandResult {
+      exit_code: 1,
+      stderr: "carry: line 10: at 2 s, 'ann hands baton to bo' is refused: "
+        + "the distance is 75, and the reach is only 60\n",
+    }
+  })
+}
