@@ -5,8 +5,9 @@ import ./scene { Cutout }
 // carrier, so a change of carrier has no need to touch it.
 pub data Figure {
   pose: Pose,
-  facing: F64 = 1.0,   // This is 1 as drawn, -1 when mirrored, and between as it turns around.
-  hands: List<Point>,  // Each is measured from its shoulder, and turns with the pose.
+  facing: F64 = 1.0,     // This is 1 as drawn, -1 when mirrored, and between as it turns around.
+  leg_angle: F64 = 0.0,  // Every second leg swings the other way.
+  hands: List<Point>,    // Each is measured from its shoulder, and turns with the pose.
 }
 
 pub fn Figure.new(cutout: Cutout) -> Figure {

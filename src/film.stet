@@ -10,6 +10,7 @@ import ./track { Track }
 // How far the picture may stray from the stage, in stage units, degrees and widths.
 const place_tolerance = 0.05
 const angle_tolerance = 0.02
+const leg_tolerance = 0.5
 const facing_tolerance = 0.001
 
 pub data Film {
@@ -17,7 +18,13 @@ pub data Film {
   waves: Track,  // This is how far the water has slid. It's one wave long, and repeats by itself.
 }
 
-pub data Reel { position: Track, angle: Track, scale: Track, arms: List<ArmReel> }
+pub data Reel {
+  position: Track,
+  angle: Track,
+  scale: Track,
+  arms: List<ArmReel>,
+  legs: List<Track>,
+}
 
 // The curve has three points: the shoulder, the elbow that it bends toward, and the hand.
 pub data ArmReel { curve: Track, hand: Track }
@@ -56,6 +63,7 @@ fn Reel.blank(cutout: Cutout) -> Reel {
     position: Track(place_tolerance),
     angle: Track(angle_tolerance),
     scale: Track(facing_tolerance),
+    legs: cutout.legs.map(_ => Track(leg_tolerance)),
     arms: cutout.arms.map(_ => ArmReel {
       curve: Track(place_tolerance),
       hand: Track(place_tolerance),
@@ -67,6 +75,10 @@ fn Reel.record(edit self, now: Tick, cutout: Cutout, figure: Figure) {
   @position.record(now, [figure.pose.position.x, figure.pose.position.y])
   @angle.record(now, [figure.pose.angle])
   @scale.record(now, [figure.facing, 1.0])
+  for number, edit leg in @legs {
+    leg.record(now, [if number % 2 == 0 { figure.leg_angle } else { -figure.leg_angle }])
+  }
+
   for number, arm in cutout.arms {
     (shoulder, offset) = (mirrored(arm.shoulder, figure.facing), figure.hands[number])
     elbow = shoulder + offset / 2.0 + point(0.0, sag * (arm.reach - offset.length()))

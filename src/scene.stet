@@ -38,6 +38,7 @@ pub data Cutout {
   start: Point,
   shapes: List<Shape> = [],
   arms: List<Arm> = [],
+  legs: List<Leg> = [],
   grip: Point = origin,  // This is where a hand holds it.
   deck: Deck? = none,
   stride: F64 = 60.0,  // This is how far it can step, to get on or off a deck.
@@ -60,6 +61,8 @@ pub data Arm {
   rest: Point,  // This is where the hand starts, measured from the shoulder.
   reach: F64,
 }
+
+pub data Leg { color: Color, width: F64, hip: Point, foot: Point }
 
 pub data Hand { owner: Size, arm: Size }
 

@@ -2,7 +2,7 @@
 import ./cues { Cast, read_cue }
 import ./geometry { Point, origin, point }
 import ./refusal { check_reach }
-import ./scene { Arm, Cutout, Deck, Ground, Mistake, Outline, Scene, Shape, Water, World }
+import ./scene { Arm, Cutout, Deck, Ground, Leg, Mistake, Outline, Scene, Shape, Water, World }
 import ./ticks { in_seconds }
 import ./words { Words }
 
@@ -96,6 +96,10 @@ fn read_feature(edit cutout: Cutout, edit words: Words) -> Bool {
     cutout.deck = Deck { width: words.length(), y: read_height(edit words) }
   } else if words.eat("arm") {
     read_arm(edit cutout, edit words)
+  } else if words.eat("leg") {
+    (color, width) = (words.color(), words.length())
+    (hip, foot) = read_limb(edit words)
+    cutout.legs.push(Leg { color, width, hip, foot })
   } else if words.eat("grip") {
     cutout.grip = words.point()
   } else if words.eat("stride") {
@@ -113,16 +117,21 @@ fn read_feature(edit cutout: Cutout, edit words: Words) -> Bool {
   true
 }
 
+fn read_limb(edit words: Words) -> (Point, Point) {
+  words.keyword("from")
+  joint = words.point()
+  words.keyword("to")
+  (joint, words.point())
+}
+
 fn read_arm(edit cutout: Cutout, edit words: Words) {
   (name, color, width) = (words.name(), words.color(), words.length())
   if cutout.arms.any(arm => arm.name == name) {
     fail words.mistake("there's already an arm named {name}")
   }
 
-  words.keyword("from")
-  shoulder = words.point()
-  words.keyword("to")
-  rest = words.point() - shoulder
+  (shoulder, hand) = read_limb(edit words)
+  rest = hand - shoulder
   words.keyword("reach")
   reach = words.length()
   check_reach(rest.length(), reach) catch _ {

@@ -121,6 +121,10 @@ fn Stage.move_by_itself(edit self, thing: Size) {
 
   figure.pose.angle += motion.turn.step(@now)
   figure.facing = motion.facing.at(@now)
+
+  // Legs trail the walk a little, so that they don't snap together if it's cut short.
+  leg_angle = if motion.course is :traveling(travel) { travel.leg_angle(@now) } else { 0.0 }
+  figure.leg_angle += (leg_angle - figure.leg_angle) / 4.0
 }
 
 fn Stage.perform(edit self, cue: Cue) {

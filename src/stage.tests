@@ -241,3 +241,9 @@ test "a thing that's put on a deck goes with it" {
   expect at(400, meeting(60) + cues).place("basket") == "160 60"
   expect refusal_of(meeting(61) + cues).ends_with("the distance is 51, and the reach is only 50")
 }
+
+test "legs swing during a walk, and come together after it" {
+  text = "cutout a at 0 0\nleg tan 4 from 0 -20 to 0 0\nat 0 a walks by 60 0 in 3"
+  expect [100, 205, 350].map(time => at(time, text).figure("a").leg_angle.round())
+    == [26.0, -26.0, 0.0]
+}

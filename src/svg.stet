@@ -4,7 +4,8 @@ import ./animation { curve, transformed }
 import ./film { ArmReel, Film, Reel }
 import ./geometry { Point, decimal }
 import ./physics { wave_height, wave_length }
-import ./scene { Arm, Cutout, Scene, Shape, Water }
+import ./scene { Arm, Cutout, Leg, Outline, Scene, Shape, Water }
+import ./track { Track }
 
 pub fn draw(scene: Scene, film: Film) -> Text {
   var layers = List<Html>()
@@ -28,10 +29,19 @@ fn draw_cutout(cutout: Cutout, reel: Reel) -> Html {
   shapes = cutout.shapes.map(draw_shape)
   if cutout.is_scenery() { return "{shapes}" }
 
-  var body = transformed(:scale, reel.scale, "{shapes}")
+  var legs = List<Html>()
+  for number, leg in cutout.legs { legs.push(draw_leg(leg, reel.legs[number])) }
+  var body = transformed(:scale, reel.scale, "{legs}{shapes}")
   for number, arm in cutout.arms { body.add(draw_arm(arm, reel.arms[number])) }
   placed = transformed(:translate, reel.position, transformed(:rotate, reel.angle, body))
   "<g><title>{cutout.name}</title>{placed}</g>\n"
+}
+
+// The foot points to the right, as a cutout with legs is drawn facing that way.
+fn draw_leg(leg: Leg, swing: Track) -> Html {
+  outline: Outline = :stroke(leg.width, "M0,0 L{pair(leg.foot - leg.hip)} h{leg.width / 2.0}")
+  limb = transformed(:rotate, swing, draw_shape(Shape { color: leg.color, outline }))
+  "<g transform=\"translate({pair(leg.hip)})\">{limb}</g>\n"
 }
 
 fn draw_arm(arm: Arm, reel: ArmReel) -> Html {

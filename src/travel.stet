@@ -6,6 +6,7 @@ import ./ticks { Span, Tick, ease, tick_seconds }
 
 const pace_length = 30.0
 const pace_height = 3.0
+const pace_angle = 26.0
 const hop_height_per_length = 0.3
 
 // In stage units and degrees a second.
@@ -41,6 +42,11 @@ fn Travel.covered(self, now: Tick) -> Point {
 
   seconds = progress * F64(@span.end - @span.start) * tick_seconds
   @shift * share - point(0.0, height) + @launch * (seconds * (1.0 - progress).powi(4))
+}
+
+pub fn Travel.leg_angle(self, now: Tick) -> F64 {
+  if @gait is not :walks or now >= @span.end { return 0.0 }
+  pace_angle * (pi * @paces() * ease(@span.progress(now))).sin()
 }
 
 // A whole number, so that a walk ends with both feet down.
