@@ -107,3 +107,11 @@ test "a handover beyond reach refuses the scene, with its time and distance" wit
     }
   })
 }
+
+test "water is drawn in front of what's written above it" with scenarios {
+  with_tool(() => {
+    picture = run_command("-", input: "cutout fish at 0 0\nwater blue at 9\ncutout bank at 0 0")
+    (behind, in_front) = picture.stdout.cut_text("#0000ff")
+    expect behind.contains("fish") and in_front is some(rest) and rest.contains("bank")
+  })
+}

@@ -27,7 +27,8 @@ pub data World {
   grounds: List<Ground> = [],
 }
 
-pub data Water { color: Color, level: F64 }
+// The layer is the number of cutouts that are drawn behind it.
+pub data Water { color: Color, level: F64, layer: Size }
 
 // A block that's solid from its top downward. It isn't drawn.
 pub data Ground { left: F64, right: F64, top: F64 }

@@ -39,6 +39,9 @@ fn Reader.read_line(edit self, edit words: Words) {
       numbers: @cutout_numbers,
       cutouts: @scene.cutouts,
     }))
+  } else if words.eat("water") {
+    layer = @scene.cutouts.size
+    @scene.world.water = Water { color: words.color(), level: read_height(edit words), layer }
   } else if words.eat("scenery") {
     @scene.cutouts.push(Cutout { name: "", start: origin })
   } else if words.eat("cutout") {
@@ -61,8 +64,6 @@ fn read_world_setting(edit world: World, edit words: Words) -> Bool {
     world.wind = words.number()
   } else if words.eat("current") {
     world.current = words.number()
-  } else if words.eat("water") {
-    world.water = Water { color: words.color(), level: read_height(edit words) }
   } else if words.eat("ground") {
     (left, right) = (words.number(), words.number())
     if left >= right {

@@ -11,7 +11,9 @@ pub fn draw(scene: Scene, film: Film) -> Text {
   var layers = List<Html>()
   for thing, cutout in scene.cutouts { layers.push(draw_cutout(cutout, film.reels[thing])) }
 
-  if scene.world.water is some(water) { layers.push(draw_water(water, scene.world.size, film)) }
+  if scene.world.water is some(water) {
+    layers.insert(water.layer, draw_water(water, scene.world.size, film))
+  }
 
   (width, height) = (scene.world.size.x, scene.world.size.y)
   picture: Html = """
@@ -53,8 +55,7 @@ fn draw_arm(arm: Arm, reel: ArmReel) -> Html {
     """
 }
 
-// The water is drawn over everything, and what's in it shows through. It's a wave wider than the
-// stage, so that it can slide by that much.
+// The water is one wave wider than the stage, so that it can slide by that much.
 fn draw_water(water: Water, size: Point, film: Film) -> Html {
   half = wave_length / 2.0
   var outline = "M{-wave_length},{water.level} q{half / 2.0},{2.0 * wave_height} {half},0"
@@ -66,7 +67,7 @@ fn draw_water(water: Water, size: Point, film: Film) -> Html {
 
   outline += " V{size.y} H{-wave_length} Z"
   transformed(:translate, film.waves, """
-    <path d="{outline}" fill="{water.color}" opacity="0.55"/>
+    <path d="{outline}" fill="{water.color}" opacity="0.4"/>
     """)
 }
 
