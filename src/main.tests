@@ -1,4 +1,4 @@
-import server/scenarios { CommandResult, check_all_or_nothing, read_file, run_command }
+import server/scenarios { CommandResult, check_all_or_nothing, read_file, run_command, write_file }
 
 const ball = """
   title Bat & <ball>
@@ -113,5 +113,30 @@ test "water is drawn in front of what's written above it" with scenarios {
     picture = run_command("-", input: "cutout fish at 0 0\nwater blue at 9\ncutout bank at 0 0")
     (behind, in_front) = picture.stdout.cut_text("#0000ff")
     expect behind.contains("fish") and in_front is some(rest) and rest.contains("bank")
+  })
+}
+
+const turtle: [u8] = embed "../examples/turtle.scene"
+
+test "the turtle example tells its story" with scenarios {
+  scenarios.run(main, autostart: false, () => {
+    write_file("turtle.scene", turtle)
+    expect run_command("turtle.scene --out turtle.svg") == CommandResult {}
+    expect run_command("turtle.scene --who").stdout == """
+      0 s: balloon is held by girl (left)
+      0 s: apple is aboard basket
+      2.1 s: basket is held by girl (right)
+      4.1 s: girl is aboard turtle
+      7.1 s: apple is held by bird (claw)
+      8.5 s: apple is on its own
+      9.2 s: apple is held by bear (left)
+      9.8 s: balloon is on its own
+      10 s: basket is on its own
+      13.6 s: basket is held by girl (right)
+      16.1 s: basket is held by bear (right)
+      17.2 s: girl is on its own
+      17.9 s: apple is aboard basket
+
+      """
   })
 }
