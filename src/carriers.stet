@@ -71,8 +71,17 @@ pub fn Carriers.set(edit self, thing: Size, hold: Hold?) {
   @depths = depths
 }
 
+pub spec fn Carriers.carries(self, carrier: Int, thing: Int) -> Bool {
+  @holds.get(thing) is some(some(hold)) and hold.carrier == carrier
+}
+
 // Lists every thing, each one after its carrier.
 pub fn Carriers.carriers_first(self) -> List<Size> {
+  claim result.size == @holds.size and every thing in 0..@holds.size { result.has(thing) }
+  claim every i in 0..result.size {
+    every j in i..result.size { not @carries(result[j], result[i]) }
+  }
+
   var things: List<Size> = List.filled_by(@holds.size, thing => thing)
   things.sort_by_int(thing => @depths[thing])
   things

@@ -41,6 +41,9 @@ pub const slack = 1e-6
 
 pub fn check_reach(distance: F64, reach: F64) {
   claim succeeds == (distance <= reach + slack)
+  claim if distance > reach + slack {
+    fails Reason.beyond_reach(found, limit) and found == distance and limit == reach
+  }
 
   if not distance <= reach + slack { fail Reason.beyond_reach(distance, reach) }
 }

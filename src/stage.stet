@@ -131,6 +131,23 @@ fn Stage.perform(edit self, cue: Cue) {
   // Nothing jumps. A cue only decides how things will move in later ticks.
   claim identical(@figures, old @figures)
 
+  // A handover puts the item in the taker's hand, and changes no other carrier. That hand is
+  // already on the item's grip, so the item has no gap to close in the next tick either.
+  claim if succeeds and cue.action is :hand_over(item, taker) | :pick_up(item, taker) {
+    @carriers.holds == (old @carriers.holds).with_item_at(item, hold_in(taker))
+      and (old self).way_into(taker, item).length() <= 2.0 * slack
+      and (old self).distance_to(taker, item) <= (old self).reach_of(taker) + slack
+  }
+
+  // If the two arms can't meet, it's refused with the distance between their shoulders.
+  claim if cue.action is :hand_over(item, taker)
+      and (old self).hand_of(cue.subject, item) is some(giver) {
+    distance = ((old self).shoulder_of(taker) - (old self).shoulder_of(giver)).length()
+    if distance > (old self).reach_of(giver) + (old self).reach_of(taker) + slack {
+      fails Reason.beyond_reach(reported, _) and reported == distance
+    }
+  }
+
   match cue.action {
     :move(gait, goal) => @start_move(cue, gait, goal)
     :turn(angle) => @start_turn(cue, angle)

@@ -110,9 +110,13 @@ fn Stage.stretch_toward(self, hand: Hand, place: Point) -> Point {
 // The shift that would put the item's grip in the hand.
 fn Stage.way_into(self, hand: Hand, item: Size) -> Point { @palm_of(hand) - @grip_of(item) }
 
+fn Stage.distance_to(self, hand: Hand, item: Size) -> F64 {
+  (@grip_of(item) - @shoulder_of(hand)).length()
+}
+
 fn Stage.grasp(edit self, hand: Hand, item: Size) {
   if @is_full(hand) { fail Reason.hand_full }
-  check_reach((@grip_of(item) - @shoulder_of(hand)).length(), @reach_of(hand))
+  check_reach(@distance_to(hand, item), @reach_of(hand))
   if not @way_into(hand, item).length() <= 2.0 * slack { fail Reason.hand_late }
   @change_carrier(item, hold_in(hand))
   @send_back(hand)
