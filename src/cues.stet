@@ -19,13 +19,13 @@ pub fn read_cue(edit words: Words, cast: Cast) -> Cue {
 
 fn read_duration(edit words: Words, action: Action) -> Tick {
   match action {
-    :move(_, _) | :turn(_) | :turn_around | :board(_) | :step_off(_) | :swing(_, _) => if words.eat(
-      "in"
-    ) {
-      words.duration()
-    } else {
-      usual_duration
-    }
+    :move(_, _)
+      | :turn_to(_)
+      | :turn_by(_)
+      | :turn_around
+      | :board(_)
+      | :step_off(_)
+      | :swing(_, _) => if words.eat("in") { words.duration() } else { usual_duration }
     :fall_off | :pick_up(_, _) | :let_go(_) | :hand_over(_, _) | :put_on(_, _) => 0
   }
 }
@@ -36,7 +36,8 @@ fn read_thing(edit words: Words, cast: Cast) -> Size {
 
 fn read_action(edit words: Words, cast: Cast, subject: Size) -> Action {
   if words.eat("turns around") { return :turn_around }
-  if words.eat("turns to") { return :turn(words.number()) }
+  if words.eat("turns to") { return :turn_to(words.number()) }
+  if words.eat("turns by") { return :turn_by(words.number()) }
   if words.eat("steps aboard") or words.eat("boards") {
     return :board(read_thing(edit words, cast))
   }

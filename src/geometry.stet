@@ -15,7 +15,7 @@ pub fn rotated(offset: Point, angle: F64) -> Point {
 pub fn mirrored(offset: Point, facing: F64) -> Point { point(offset.x * facing, offset.y) }
 
 // The angle without its whole turns, from -180 to 180.
-pub fn tilt(angle: F64) -> F64 { angle - 360.0 * (angle / 360.0).round() }
+pub fn tilt(angle: F64) -> F64 { angle - 360.0 * (angle / 360.0).round_half_even() }
 
 expect tilt(370.0) == 10.0 and tilt(350.0) == -10.0
 

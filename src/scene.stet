@@ -86,7 +86,8 @@ pub data Cue { line: Int, sentence: Text, span: Span, subject: Size, action: Act
 
 pub type Action =
   | move(Gait, Goal)
-  | turn(angle: F64)
+  | turn_to(angle: F64)
+  | turn_by(angle: F64)
   | turn_around
   | board(carrier: Size)
   | step_off(landing: Point)

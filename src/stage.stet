@@ -150,7 +150,8 @@ fn Stage.perform(edit self, cue: Cue) {
 
   match cue.action {
     :move(gait, goal) => @start_move(cue, gait, goal)
-    :turn(angle) => @start_turn(cue, angle)
+    :turn_to(angle) => @turn_to(cue, angle)
+    :turn_by(angle) => @turn_by(cue, angle)
     :turn_around => @turn_around(cue)
     :board(carrier) => @board(cue, carrier)
     :step_off(landing) => @step_off(cue, landing)
@@ -193,9 +194,14 @@ fn Stage.start_move(edit self, cue: Cue, gait: Gait, goal: Goal) {
   @motions[cue.subject].course = :traveling(Travel { span: cue.span, gait, shift })
 }
 
-fn Stage.start_turn(edit self, cue: Cue, angle: F64) {
+// This goes the short way, since the author can't know how often a falling thing has tumbled.
+fn Stage.turn_to(edit self, cue: Cue, angle: F64) {
   from = @figures[cue.subject].pose.angle - @frame_of(cue.subject).angle
-  @motions[cue.subject].turn = Tween { span: cue.span, from, to: angle }
+  @turn_by(cue, tilt(angle - from))
+}
+
+fn Stage.turn_by(edit self, cue: Cue, angle: F64) {
+  @motions[cue.subject].turn = Tween { span: cue.span, from: 0.0, to: angle }
 }
 
 fn Stage.turn_around(edit self, cue: Cue) {

@@ -247,3 +247,8 @@ test "legs swing during a walk, and come together after it" {
   expect [100, 205, 350].map(time => at(time, text).figure("a").leg_angle.round())
     == [26.0, -26.0, 0.0]
 }
+
+test "turning to an angle doesn't unwind earlier somersaults" {
+  text = "cutout a at 0 0\nat 0 a turns by 700\nat 1 a turns to 0\nat 2 a turns to 180"
+  expect [100, 200, 300].map(time => at(time, text).angle("a")) == ["700", "720", "900"]
+}
