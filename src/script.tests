@@ -40,6 +40,7 @@ test "a mistake names its line, and what was expected" {
     == "1: expected a setting, 'cutout' or 'scenery', but found 'circle'"
   expect mistake_in("\nsky bleu") == "2: expected a color, but found 'bleu'"
   expect mistake_in("stage 0 5") == "1: expected a size from 0.01 to a million, but found '0'"
+  expect mistake_in("cutout \u{1b} at 0 0") == "1: expected a name, but found '\u{1b}'"
   expect mistake_in("stage 5 5 5") == "1: expected the end of the line, but found '5'"
   expect mistake_in("cutout a at 0 1e300")
     == "1: expected a number within a million of 0, but found '1e300'"

@@ -60,7 +60,12 @@ pub fn Words.rest(edit self, what: Str) -> Text {
   text
 }
 
-pub fn Words.name(edit self) -> Text { @next("a name", word => some(copy word)) }
+// A name may be printed on a terminal, so it can't hold control characters.
+pub fn Words.name(edit self) -> Text {
+  @next("a name", word => {
+    if word.char_list().any(char => char.is_unsafe_to_print()) { none } else { some(copy word) }
+  })
+}
 
 pub fn Words.color(edit self) -> Color { @next("a color", word => colors.parse(word)) }
 
