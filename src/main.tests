@@ -19,13 +19,14 @@ const ball_picture = """
   <svg xmlns="http://www.w3.org/2000/svg" width="200" height="100" viewBox="0 0 200 100">
   <title>Bat &amp; &lt;ball&gt;</title>
   <rect width="200" height="100" fill="#ffffff"/>
+  <svg width="200" height="100">
   <polygon points="0,90 200,80 200,100" fill="#008000"/>
   <g><title>ball</title><g transform="translate(20,30)">{ball_glide}
   <g transform="rotate(0)">
   <g transform="scale(1,1)">
   <ellipse cx="0" cy="-5" rx="5" ry="5" fill="#ff0000"/>
   </g></g></g></g>
-  </svg>
+  </svg></svg>
 
   """
 
