@@ -13,3 +13,29 @@
 4. A handover beyond reach is refused, with its time and distance.
 5. What's carried goes wherever its carrier goes.
 6. A released thing starts off with the speed that it had.
+
+## Other rules
+- Cues with the same time happen in the order written.
+- A new move, turn or swing takes over from the one in progress. A change of carrier ends the
+  thing's own move and turn.
+- Only released things feel gravity. A cutout stays where it's placed, moved or steps off to, even
+  in mid-air, and a move takes over from a fall.
+- Released things meet the ground and the water, and pass through other cutouts and their decks.
+  One that's released inside the ground rests there.
+- A rider may walk past the end of a deck, and is still carried. It doesn't flip when its carrier
+  turns around.
+- A hand holds one thing. A held thing can turn about its grip, step away or fall off, but a move of
+  its own is refused.
+- A thing that's picked up keeps its tilt, and takes on its carrier's speed at once. One that steps
+  or is put on a deck blends into the new speed, and comes upright.
+- A hand that's freed late hurries to its next event, which is refused if it has no time at all.
+- A pick-up, a step, a swing or a putting-down beyond reach is refused like a handover. Exactly at
+  full reach is allowed, give or take a millionth of a unit.
+- If a giver or a taker is itself being handed over at that moment, the hands may fall just short at
+  full stretch. The refusal then gives the distance from the taker's shoulder to the thing.
+- `--at` and `--who` refuse the same scenes as the animation does. `--who` lists only the net change
+  at each time.
+- Every number in a scene is within a million of 0, and a size is at least 0.01. An SVG path is only
+  checked for its first command and its characters.
+- If a setting other than `ground` is repeated, the last one counts. So does a cutout's last deck,
+  grip, stride or way of floating or drifting.
