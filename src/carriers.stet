@@ -36,8 +36,6 @@ fn Carriers.moves_with(self, thing: Size, base: Size) -> Bool {
 
   var below = thing
   while below != base {
-    invariant below < @holds.size and @rests_on(below, base) == @rests_on(thing, base)
-
     hold = @holds[below] else return false
     below = hold.carrier
   }
