@@ -19,14 +19,15 @@ const ball_picture = """
   <svg xmlns="http://www.w3.org/2000/svg" width="200" height="100" viewBox="0 0 200 100">
   <title>Bat &amp; &lt;ball&gt;</title>
   <rect width="200" height="100" fill="#ffffff"/>
-  <svg width="200" height="100">
+  <clipPath id="stage-200x100"><rect width="200" height="100"/></clipPath>
+  <g clip-path="url(#stage-200x100)">
   <polygon points="0,90 200,80 200,100" fill="#008000"/>
   <g><title>ball</title><g transform="translate(20,30)">{ball_glide}
   <g transform="rotate(0)">
   <g transform="scale(1,1)">
   <ellipse cx="0" cy="-5" rx="5" ry="5" fill="#ff0000"/>
   </g></g></g></g>
-  </svg></svg>
+  </g></svg>
 
   """
 

@@ -7,7 +7,7 @@ import ./physics { wave_height, wave_length }
 import ./scene { Arm, Cutout, Leg, Outline, Scene, Shape, Water }
 import ./track { Track }
 
-// The inner <svg> hides what's off stage, even in a frame that's wider than the picture.
+// The clip path hides what's off stage, even in a frame that's wider than the picture.
 pub fn draw(scene: Scene, film: Film) -> Text {
   var layers = List<Html>()
   for thing, cutout in scene.cutouts { layers.push(draw_cutout(cutout, film.reels[thing])) }
@@ -21,8 +21,9 @@ pub fn draw(scene: Scene, film: Film) -> Text {
     <svg xmlns="http://www.w3.org/2000/svg" width="{width}" height="{height}" viewBox="0 0 {width} {height}">
     <title>{scene.title}</title>
     <rect width="{width}" height="{height}" fill="{scene.sky}"/>
-    <svg width="{width}" height="{height}">
-    {layers}</svg></svg>
+    <clipPath id="stage-{width}x{height}"><rect width="{width}" height="{height}"/></clipPath>
+    <g clip-path="url(#stage-{width}x{height})">
+    {layers}</g></svg>
 
     """
   picture.xml()
