@@ -32,7 +32,7 @@
 - A pick-up, a step, a swing or a putting-down beyond reach is refused like a handover. Exactly at
   full reach is allowed, give or take a millionth of a unit.
 - If a giver or a taker is itself being handed over at that moment, the hands may fall just short at
-  full stretch. The refusal then gives the distance from the taker's shoulder to the thing.
+  full stretch. The refusal then says that the hand is late.
 - `--at` and `--who` refuse the same scenes as the animation does. `--who` lists only the net change
   at each time.
 - Every number in a scene is within a million of 0, and a size is at least 0.01. An SVG path is only

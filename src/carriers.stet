@@ -30,7 +30,7 @@ pub spec fn Carriers.rests_on(self, thing: Int, base: Int) -> Bool {
   thing == base or (@holds.get(thing) is some(some(hold)) and @rests_on(hold.carrier, base))
 }
 
-fn Carriers.moves_with(self, thing: Size, base: Size) -> Bool {
+pub fn Carriers.moves_with(self, thing: Size, base: Size) -> Bool {
   require thing < @holds.size, base < @holds.size
   claim result == @rests_on(thing, base)
 

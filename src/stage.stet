@@ -157,7 +157,7 @@ fn Stage.perform(edit self, cue: Cue) {
     :step_off(landing) => @step_off(cue, landing)
     :fall_off => @release(cue.subject)
     :swing(hand, to) => @swing(hand, to, cue.span)
-    :pick_up(item, hand) => @grasp(hand, item)
+    :pick_up(item, hand) => @pick_up(hand, item)
     :let_go(item) => @let_go(cue.subject, item)
     :hand_over(item, taker) => @hand_over(cue.subject, item, taker)
     :put_on(item, carrier) => @put_on(cue.subject, item, carrier)

@@ -252,3 +252,34 @@ test "turning to an angle doesn't unwind earlier somersaults" {
   text = "cutout a at 0 0\nat 0 a turns by 700\nat 1 a turns to 0\nat 2 a turns to 180"
   expect [100, 200, 300].map(time => at(time, text).angle("a")) == ["700", "720", "900"]
 }
+
+// The two arms can meet, but only the girl can reach the ball where it lies.
+const playground = """
+  cutout girl at 0 0
+    arm right tan 4 from 0 0 to 0 30 reach 50
+  cutout boy at 80 0
+    arm right tan 4 from 0 0 to 0 30 reach 50
+    stride 70
+  cutout ball at 20 30
+    deck 10 at -10
+  cutout tray at 20 20
+    deck 10 at -20
+
+  """
+
+const late = "that hand has had no time to get there"
+
+test "a handover between arms that can meet isn't refused for its distance" {
+  time = each(0, 1)
+  expect refusal_of(playground + "at {time} girl picks up ball\nat {time} girl hands ball to boy")
+    == "at {time} s, 'girl hands ball to boy' is refused: {late}"
+}
+
+test "other impossible handovers are refused" {
+  (cue, reason) = each(
+    ("boy boards ball", "something would be carrying itself"),
+    ("girl lets go of ball", "they aren't holding it"),
+  )
+  cues = "at 0 girl picks up ball\nat 0 {cue}\nat 2 girl hands ball to boy"
+  expect refusal_of(playground + cues) == "at 2 s, 'girl hands ball to boy' is refused: {reason}"
+}

@@ -30,6 +30,7 @@ fn Stage.hand_over(edit self, owner: Size, item: Size, taker: Hand) {
   giver = @hand_of(owner, item) else fail Reason.not_held
   gap = @shoulder_of(taker) - @shoulder_of(giver)
   check_reach(gap.length(), @reach_of(giver) + @reach_of(taker))
+  if @is_full(taker) { fail Reason.hand_full }
   @grasp(taker, item)
 }
 

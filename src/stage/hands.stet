@@ -114,12 +114,23 @@ fn Stage.distance_to(self, hand: Hand, item: Size) -> F64 {
   (@grip_of(item) - @shoulder_of(hand)).length()
 }
 
-fn Stage.grasp(edit self, hand: Hand, item: Size) {
+fn Stage.pick_up(edit self, hand: Hand, item: Size) {
   if @is_full(hand) { fail Reason.hand_full }
   check_reach(@distance_to(hand, item), @reach_of(hand))
-  if not @way_into(hand, item).length() <= 2.0 * slack { fail Reason.hand_late }
-  @change_carrier(item, hold_in(hand))
+  @grasp(hand, item)
+}
+
+// The event is within reach, so a hand that isn't on the item has only lacked time.
+fn Stage.grasp(edit self, hand: Hand, item: Size) {
+  if @carriers.moves_with(hand.owner, item) { fail Reason.would_carry_itself }
+  if not @is_on(hand, item) { fail Reason.hand_late }
   @send_back(hand)
+  @change_carrier(item, hold_in(hand))
+}
+
+fn Stage.is_on(self, hand: Hand, item: Size) -> Bool {
+  @way_into(hand, item).length() <= 2.0 * slack
+    and @distance_to(hand, item) <= @reach_of(hand) + slack
 }
 
 fn Stage.hand_of(self, owner: Size, item: Size) -> Hand? {
