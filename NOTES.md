@@ -5,6 +5,8 @@
   later events count on it, so skipping it would tell a story that the author didn't write.
 - Does a rider go down with a turtle that dives? She does, for now. Only an event changes a carrier,
   so the author says when she falls off.
+- How fast may a hand hurry before it counts as a jump? Its reach in 0.2 s, for now. So a handover
+  that comes too soon after its pick-up is refused though the arms could meet, even with both at 0.
 
 ## Rules that must always hold
 1. Nothing jumps position when its carrier changes.
@@ -28,7 +30,9 @@
   its own is refused.
 - A thing that's picked up keeps its tilt, and takes on its carrier's speed at once. One that steps
   or is put on a deck blends into the new speed, and comes upright.
-- A hand that's freed late hurries to its next event, which is refused if it has no time at all.
+- A hand that's freed late hurries to its next event, which is refused if it can't get there. It
+  needs 0.2 s to go the length of its reach, and half as long for a quarter of that. For its first
+  event it sets out before the first frame, if it has to.
 - A pick-up, a step, a swing or a putting-down beyond reach is refused like a handover. Exactly at
   full reach is allowed, give or take a millionth of a unit.
 - If a giver or a taker is itself being handed over at that moment, the hands may fall just short at

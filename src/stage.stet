@@ -14,7 +14,7 @@ part stage/giving, stage/hands, stage/riding
 pub type Stage {
   world: World,
   pub readonly cutouts: List<Cutout>,
-  pub readonly now: Tick,
+  pub readonly now: Tick,  // This is -1 before the first frame.
   pub readonly figures: List<Figure>,
   pub readonly carriers: Carriers,
   motions: List<Motion>,
@@ -66,7 +66,7 @@ fn Stage.new(scene: Scene) -> Stage {
   Stage {
     world: scene.world,
     cutouts: scene.cutouts,
-    now: 0,
+    now: -1,
     figures,
     carriers: Carriers(figures.size),
     motions,

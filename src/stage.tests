@@ -180,10 +180,7 @@ test "what hands can't do is refused" {
       "at 0 apple moves by 0 11\nat 1 girl picks up apple with left",
       "the distance is 51, and the reach is only 50",
     ),
-    (
-      "at 1 girl lets go of basket\nat 1 girl picks up apple",
-      "that hand has had no time to get there",
-    ),
+    ("at 1 girl lets go of basket\nat 1 girl picks up apple", late),
   )
   expect refusal_of(picnic + "at 0 girl picks up basket\n{cues}").ends_with("refused: {reason}")
 }
@@ -282,4 +279,49 @@ test "other impossible handovers are refused" {
   )
   cues = "at 0 girl picks up ball\nat 0 {cue}\nat 2 girl hands ball to boy"
   expect refusal_of(playground + cues) == "at 2 s, 'girl hands ball to boy' is refused: {reason}"
+}
+
+// The furthest that the cutout or one of its hands goes in a tick, until the scene ends or is
+// refused.
+fn longest_step(text: Str, name: Str) -> F64 {
+  scene = script.parse(text)
+  var longest = 0.0, before = List<Point>()
+  play(scene, stage => {
+    figure = stage.figure(name)
+    points = figure.hands + [figure.pose.position]
+    for i, place in before { longest = max(longest, (points[i] - place).length()) }
+    before = points
+  }) catch _ {}
+
+  longest
+}
+
+test "a handover soon after its pick-up is refused until there's time to ease the ball across" {
+  // The ball has 36 to go, which takes an arm of 50 0.17 s. It's within the boy's reach after 0.1.
+  delay = each(0..=30)
+  text = playground + "at 1 girl picks up ball\nat 1.{delay.zero_pad(2)} girl hands ball to boy"
+  expect refusal_of(text).ends_with(if delay < 10 { late } else { "not refused" })
+  expect longest_step(text, "ball") < 3.2
+}
+
+test "an empty hand doesn't jump either, but needs little time for a short way" {
+  text = playground + "at 0 girl picks up ball\nat 1 girl lets go of ball\nat 1.05 girl picks up "
+  expect refusal_of(text + "tray").ends_with(late)
+  expect refusal_of(text + "ball") == "not refused"
+}
+
+test "a hand doesn't jump toward an event that another comes before" {
+  text = playground + """
+    at 1 girl picks up ball
+    at 1.01 girl lets go of ball
+    at 1.01 girl picks up ball
+    at 1.02 girl hands ball to boy
+    """
+  expect refusal_of(text) == "at 1.02 s, 'girl hands ball to boy' is refused: {late}"
+  expect longest_step(text, "ball") < 1.0
+}
+
+test "a hand sets out before the first frame, if it has to" {
+  text = playground + "at 0.{each(0..=61).zero_pad(2)} girl picks up ball"
+  expect refusal_of(text) == "not refused" and longest_step(text, "girl") < 2.4
 }

@@ -4,6 +4,9 @@ part of stage
 // A hand sets out this long before it's needed, and takes as long to come back.
 const reaching_time: Tick = 60
 
+// A hand that sets out late still takes this long to go the length of its reach.
+const hurrying_time: Tick = 20
+
 // A hand eases from where it was when its errand began to wherever the errand needs it now.
 type HandMotion { errand: Errand, span: Span, from: Point, rest: Swing }
 
@@ -71,14 +74,35 @@ fn Stage.fetch(edit self, hand: Hand, item: Size, due: Tick) {
   if @is_idle(hand) and not @is_full(hand) { @send(hand, :fetching(item), due) }
 }
 
+// A hand that can't get there by the time that it's due arrives late, and doesn't jump. At the
+// opening of a scene it can set out before the first frame instead.
 fn Stage.send(edit self, hand: Hand, errand: Errand, due: Tick) {
-  edit motion = @motions[hand.owner].hands[hand.arm]
-  motion.errand = errand
-  motion.span = Span { start: @now, end: due }
-  motion.from = @figures[hand.owner].hands[hand.arm]
+  way = @goal_of(hand, errand) - @figures[hand.owner].hands[hand.arm]
+  needed = time_to_cover(way.length(), @reach_of(hand))
+  span = if @now < 0 {
+    Span { start: min(0, due - needed), end: due }
+  } else {
+    Span { start: @now, end: max(due, @now + needed) }
+  }
+
+  @start_errand(hand, errand, span)
 }
 
-fn Stage.send_back(edit self, hand: Hand) { @send(hand, :resting, @now + reaching_time) }
+// The square root makes a short way start as gently as a long one.
+fn time_to_cover(distance: F64, reach: F64) -> Tick {
+  (F64(hurrying_time) * (distance / reach).sqrt()).ceil().to_int_clamped(0, reaching_time)
+}
+
+fn Stage.send_back(edit self, hand: Hand) {
+  @start_errand(hand, :resting, Span { start: @now, end: @now + reaching_time })
+}
+
+fn Stage.start_errand(edit self, hand: Hand, errand: Errand, span: Span) {
+  edit motion = @motions[hand.owner].hands[hand.arm]
+  motion.errand = errand
+  motion.span = span
+  motion.from = @figures[hand.owner].hands[hand.arm]
+}
 
 fn Stage.move_hands(edit self, is_chosen: fn(Errand) -> Bool) {
   for owner in 0..@motions.size {
@@ -90,14 +114,19 @@ fn Stage.move_hands(edit self, is_chosen: fn(Errand) -> Bool) {
 
 fn Stage.move_hand(edit self, hand: Hand) {
   motion = @motions[hand.owner].hands[hand.arm]
-  goal = match motion.errand {
-    :resting => mirrored(motion.rest.at(@now), @motions[hand.owner].facing.at(@now))
+  goal = @goal_of(hand, motion.errand)
+  @figures[hand.owner].hands[hand.arm] = motion.from.mix(goal, ease(motion.span.progress(@now)))
+}
+
+// Where an errand needs a hand now, measured from its shoulder.
+fn Stage.goal_of(self, hand: Hand, errand: Errand) -> Point {
+  owner = @motions[hand.owner]
+  match errand {
+    :resting => mirrored(owner.hands[hand.arm].rest.at(@now), owner.facing.at(@now))
     :fetching(item) => @stretch_toward(hand, @grip_of(item))
     :offering(taker) => @stretch_toward(hand, @meeting_place(hand, taker))
     :setting_down(item, carrier, deck) => @stretch_toward(hand, @setting_place(item, carrier, deck))
   }
-
-  @figures[hand.owner].hands[hand.arm] = motion.from.mix(goal, ease(motion.span.progress(@now)))
 }
 
 // The offset from the shoulder that brings a hand as near as it can get to a place on the stage.
