@@ -34,7 +34,9 @@
   needs 0.2 s to go the length of its reach, and half as long for a quarter of that. For its first
   event it sets out before the first frame, if it has to.
 - A pick-up, a step, a swing or a putting-down beyond reach is refused like a handover. Exactly at
-  full reach is allowed, give or take a millionth of a unit.
+  full reach is allowed, give or take a millionth of a unit. A putting-down is measured to the part
+  of the deck that's easiest to reach.
+- A giving hand doesn't set out while the taker, or the deck, rides on the thing that it holds.
 - If a giver or a taker is itself being handed over at that moment, the hands may fall just short at
   full stretch. The refusal then says that the hand is late.
 - `--at` and `--who` refuse the same scenes as the animation does. `--who` lists only the net change

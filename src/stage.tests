@@ -325,3 +325,30 @@ test "a hand sets out before the first frame, if it has to" {
   text = playground + "at 0.{each(0..=61).zero_pad(2)} girl picks up ball"
   expect refusal_of(text) == "not refused" and longest_step(text, "girl") < 2.4
 }
+
+test "a thing is put on a deck just when some part of the deck is within reach" {
+  height = each(40..=55)
+  text = playground + """
+    cutout shelf at 0 {-height}
+      deck 200 at 0
+    at 0 girl picks up ball
+    at 0 girl swings right to 40 0
+    at 2 girl puts ball on shelf
+    """
+  if height <= 50 {
+    expect at(220, text).place("ball").ends_with(" {-height}") and longest_step(text, "ball") < 2.0
+  } else {
+    expect refusal_of(text).ends_with("the distance is {height}, and the reach is only 50")
+  }
+}
+
+test "a hand doesn't chase a deck that rides on what it holds" {
+  text = playground + """
+    at 0 girl picks up ball
+    at 0 tray boards ball
+    at 2 girl puts ball on tray
+
+    """
+  expect refusal_of(text).ends_with("something would be carrying itself")
+  expect at(180, text + "at 1.8 tray steps off to 0 40 in 0.2").place("ball") == "0 30"
+}

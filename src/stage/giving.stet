@@ -3,9 +3,11 @@ part of stage
 
 const settling_time: Tick = 20
 
-// Sends the hand that holds the item on an errand, if the giver has it yet.
-fn Stage.bring(edit self, giver: Size, item: Size, errand: Errand, due: Tick) {
-  if @hand_of(giver, item) is some(hand) and @is_idle(hand) { @send(hand, errand, due) }
+// Sends the hand that holds the item on an errand, if the giver has it yet. It waits while the
+// receiver rests on the item, since it would only push the receiver ahead of it.
+fn Stage.bring(edit self, giver: Size, item: Size, receiver: Size, errand: Errand, due: Tick) {
+  hand = @hand_of(giver, item) else return
+  if @is_idle(hand) and not @carriers.moves_with(receiver, item) { @send(hand, errand, due) }
 }
 
 // The bodies have already moved in this tick, so this brings along all that these hands carry.
@@ -36,13 +38,21 @@ fn Stage.hand_over(edit self, owner: Size, item: Size, taker: Hand) {
 
 // Where a hand has to be for the item that it holds to stand on the carrier's deck.
 fn Stage.setting_place(self, item: Size, carrier: Size, deck: Deck) -> Point {
-  @landing_on(carrier, deck, item) + (@grip_of(item) - @figures[item].pose.position)
+  base = @figures[item].pose.position
+  @landing_on(carrier, deck, base) + (@grip_of(item) - base)
+}
+
+// The least that the arm has to reach for the item to stand anywhere on the deck.
+fn Stage.distance_to_deck(self, hand: Hand, item: Size, carrier: Size, deck: Deck) -> F64 {
+  base = @shoulder_of(hand) - (@grip_of(item) - @figures[item].pose.position)
+  (@landing_on(carrier, deck, base) - base).length()
 }
 
 fn Stage.put_on(edit self, owner: Size, item: Size, carrier: Size) {
   hand = @hand_of(owner, item) else fail Reason.not_held
   deck = @cutouts[carrier].deck else fail Reason.no_deck
-  check_reach((@setting_place(item, carrier, deck) - @shoulder_of(hand)).length(), @reach_of(hand))
+  check_reach(@distance_to_deck(hand, item, carrier, deck), @reach_of(hand))
+  landing = @landing_on(carrier, deck, @figures[item].pose.position)
   @change_carrier(item, Hold { carrier })
-  @settle(item, @landing_on(carrier, deck, item), Span { start: @now, end: @now + settling_time })
+  @settle(item, landing, Span { start: @now, end: @now + settling_time })
 }

@@ -56,11 +56,11 @@ fn Stage.prepare(edit self, upcoming: [Cue]) {
     match cue.action {
       :pick_up(item, hand) => @fetch(hand, item, due)
       :hand_over(item, taker) => {
-        @bring(cue.subject, item, :offering(taker), due)
+        @bring(cue.subject, item, taker.owner, :offering(taker), due)
         @fetch(taker, item, due)
       }
       :put_on(item, carrier) if @cutouts[carrier].deck is some(deck) =>
-        @bring(cue.subject, item, :setting_down(item, carrier, deck), due)
+        @bring(cue.subject, item, carrier, :setting_down(item, carrier, deck), due)
       else => {}
     }
   }

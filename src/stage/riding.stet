@@ -3,7 +3,7 @@ part of stage
 
 fn Stage.board(edit self, cue: Cue, carrier: Size) {
   deck = @cutouts[carrier].deck else fail Reason.no_deck
-  @step(cue, @landing_on(carrier, deck, cue.subject), Hold { carrier })
+  @step(cue, @landing_on(carrier, deck, @figures[cue.subject].pose.position), Hold { carrier })
 }
 
 fn Stage.step_off(edit self, cue: Cue, landing: Point) {
@@ -18,10 +18,10 @@ fn Stage.step(edit self, cue: Cue, landing: Point, hold: Hold?) {
   @settle(rider, landing, cue.span)
 }
 
-// The point of the carrier's deck that's nearest to the thing's base.
-fn Stage.landing_on(self, carrier: Size, deck: Deck, thing: Size) -> Point {
+// The point of the carrier's deck that's nearest to a place on the stage.
+fn Stage.landing_on(self, carrier: Size, deck: Deck, place: Point) -> Point {
   pose = @figures[carrier].pose
-  across = pose.from_stage(@figures[thing].pose.position).x
+  across = pose.from_stage(place).x
   pose.to_stage(point(across.clamp(-deck.width / 2.0, deck.width / 2.0), deck.y))
 }
 
