@@ -352,3 +352,15 @@ test "a hand doesn't chase a deck that rides on what it holds" {
   expect refusal_of(text).ends_with("something would be carrying itself")
   expect at(180, text + "at 1.8 tray steps off to 0 40 in 0.2").place("ball") == "0 30"
 }
+
+test "a putting-down is refused if the hand has no time to get to the deck" {
+  text = playground + "at 1 girl picks up ball\nat {each("1", "1.01", "1.15")} girl puts ball on "
+  expect refusal_of(text + "tray").ends_with(late) and longest_step(text + "tray", "ball") < 3.0
+  expect refusal_of(text + "boy").ends_with("there's no deck to stand on")
+}
+
+test "a putting-down needs only the time that the way takes" {
+  cues =
+    each("at 1.16 girl puts ball on tray", "at 0 tray moves to 20 50\nat 1 girl puts ball on tray")
+  expect refusal_of(playground + "at 1 girl picks up ball\n{cues}") == "not refused"
+}

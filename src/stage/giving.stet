@@ -52,7 +52,15 @@ fn Stage.put_on(edit self, owner: Size, item: Size, carrier: Size) {
   hand = @hand_of(owner, item) else fail Reason.not_held
   deck = @cutouts[carrier].deck else fail Reason.no_deck
   check_reach(@distance_to_deck(hand, item, carrier, deck), @reach_of(hand))
-  landing = @landing_on(carrier, deck, @figures[item].pose.position)
+  if @carriers.moves_with(carrier, item) { fail Reason.would_carry_itself }
+
+  // A hand that has had its time may still trail the deck a little, and the item hops the rest.
+  base = @figures[item].pose.position
+  landing = @landing_on(carrier, deck, base)
+  motion = @motions[hand.owner].hands[hand.arm]
+  has_had_time = motion.errand is :setting_down(_, _, _) and motion.span.end <= @now
+  if not (has_had_time or (landing - base).length() <= slack) { fail Reason.hand_late }
+
   @change_carrier(item, Hold { carrier })
   @settle(item, landing, Span { start: @now, end: @now + settling_time })
 }
