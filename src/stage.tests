@@ -364,3 +364,15 @@ test "a putting-down needs only the time that the way takes" {
     each("at 1.16 girl puts ball on tray", "at 0 tray moves to 20 50\nat 1 girl puts ball on tray")
   expect refusal_of(playground + "at 1 girl picks up ball\n{cues}") == "not refused"
 }
+
+test "a hand that has to wait for one event doesn't set out for a later one" {
+  text = playground + """
+    at 0 girl picks up ball
+    at 0 tray boards ball
+    at 1.7 tray steps off to 20 20 in 0.2
+    at 2 girl puts ball on tray
+    at 2.05 girl picks up ball
+    at 2.25 girl hands ball to boy
+    """
+  expect refusal_of(text) == "not refused"
+}

@@ -50,17 +50,24 @@ fn Stage.grip_of(self, item: Size) -> Point { @figures[item].to_stage(@cutouts[i
 
 // Sends hands toward the cues that are coming up. A hand that's busy starts as soon as it's free.
 fn Stage.prepare(edit self, upcoming: [Cue]) {
+  var promised = Set<Size>()  // An item is only brought toward the first cue that gives it away.
   for cue in upcoming {
     due = cue.span.start
     if due - @now > reaching_time { break }
     match cue.action {
       :pick_up(item, hand) => @fetch(hand, item, due)
       :hand_over(item, taker) => {
-        @bring(cue.subject, item, taker.owner, :offering(taker), due)
+        if not promised.has(item) {
+          @bring(cue.subject, item, taker.owner, :offering(taker), due)
+        }
+
+        promised.add(item)
         @fetch(taker, item, due)
       }
-      :put_on(item, carrier) if @cutouts[carrier].deck is some(deck) =>
+      :put_on(item, carrier) if @cutouts[carrier].deck is some(deck) and not promised.has(item) => {
         @bring(cue.subject, item, carrier, :setting_down(item, carrier, deck), due)
+        promised.add(item)
+      }
       else => {}
     }
   }
