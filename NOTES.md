@@ -37,8 +37,6 @@
   full reach is allowed, give or take a millionth of a unit. A putting-down is measured to the part
   of the deck that's easiest to reach.
 - A giving hand doesn't set out while the taker, or the deck, rides on the thing that it holds.
-- If a giver or a taker is itself being handed over at that moment, the hands may fall just short at
-  full stretch. The refusal then says that the hand is late.
 - `--at` and `--who` refuse the same scenes as the animation does. `--who` lists only the net change
   at each time.
 - Every number in a scene is within a million of 0, and a size is at least 0.01. An SVG path is only

@@ -88,43 +88,53 @@ fn Stage.speed_of(self, thing: Size) -> Speed {
 // that it gives to, and a fetching hand last.
 fn Stage.advance(edit self, now: Tick) {
   @now = now
+  for thing in 0..@figures.size { @move_by_itself(thing) }
+  _ = @move_hands(:resting)
   order = @carriers.carriers_first()
-  @move_hands(errand => errand is :resting)
-  for thing in order {
-    @motions[thing].previous = @figures[thing].pose
-    @follow_carrier(thing)
-    @move_by_itself(thing)
-    if @hand_holding(thing) is some(hand) {
-      @figures[thing].pose.position += @way_into(hand, thing)
-    }
-  }
-
+  @carry_along(order)
   @move_giving_hands(order)
-  @move_hands(errand => errand is :fetching(_))
+  _ = @move_hands(:fetching)
 }
 
-fn Stage.follow_carrier(edit self, thing: Size) {
-  hold = @carriers.holds[thing] else return
-  (from, to) = (@motions[hold.carrier].previous, @figures[hold.carrier].pose)
-  @figures[thing].pose = @figures[thing].pose.carried(from, to)
-}
-
+// A thing that's carried gets its new pose later, once its carrier has one.
 fn Stage.move_by_itself(edit self, thing: Size) {
-  frame = @frame_of(thing)
   edit figure = @figures[thing]
   edit motion = @motions[thing]
-  match edit motion.course {
-    :still => {}
-    :traveling(travel) => figure.pose.position += rotated(travel.step(@now), frame.angle)
-    :loose(speed) => physics.drift(@world, @cutouts[thing], @now, edit figure.pose, edit speed)
+  motion.previous = figure.pose
+  if @carriers.holds[thing] is none {
+    if edit motion.course is :loose(speed) {
+      physics.drift(@world, @cutouts[thing], @now, edit figure.pose, edit speed)
+    }
+
+    figure.pose = motion.stepped(figure.pose, 0.0, @now)
   }
 
-  figure.pose.angle += motion.turn.step(@now)
   figure.facing = motion.facing.at(@now)
 
   // Legs trail the walk a little, so that they don't snap together if it's cut short.
   leg_angle = if motion.course is :traveling(travel) { travel.leg_angle(@now) } else { 0.0 }
   figure.leg_angle += (leg_angle - figure.leg_angle) / 4.0
+}
+
+// Adds a tick of the thing's own move and turn. The move is along axes that have this angle.
+fn Motion.stepped(self, pose: Pose, axes: F64, now: Tick) -> Pose {
+  var position = pose.position
+  if @course is :traveling(travel) { position += rotated(travel.step(now), axes) }
+  Pose { position, angle: pose.angle + @turn.step(now) }
+}
+
+// This starts from where things were a tick ago, so it can be done again after a hand has moved.
+fn Stage.carry_along(edit self, carriers_first: [Size]) {
+  for thing in carriers_first {
+    if @carriers.holds[thing] is some(hold) { @follow_carrier(thing, hold) }
+  }
+}
+
+fn Stage.follow_carrier(edit self, thing: Size, hold: Hold) {
+  (from, to) = (@motions[hold.carrier].previous, @figures[hold.carrier].pose)
+  motion = @motions[thing]
+  @figures[thing].pose = motion.stepped(motion.previous.carried(from, to), to.angle, @now)
+  if @hand_holding(thing) is some(hand) { @figures[thing].pose.position += @way_into(hand, thing) }
 }
 
 fn Stage.perform(edit self, cue: Cue) {

@@ -376,3 +376,19 @@ test "a hand that has to wait for one event doesn't set out for a later one" {
     """
   expect refusal_of(text) == "not refused"
 }
+
+test "a handover at full stretch works while the taker is being handed over too" {
+  // The boy goes from 90 0 to 100 0, which is halfway between his parents.
+  text = playground + """
+    cutout mum at 60 0
+      arm right tan 4 from 0 0 to 30 0 reach 50
+    cutout dad at 140 0
+      arm right tan 4 from 0 0 to 0 30 reach 50
+    at 0 girl picks up ball
+    at 0 mum picks up boy
+    at 2 girl hands ball to boy
+    at 2 mum hands boy to dad
+    """
+  expect refusal_of(text) == "not refused"
+  expect at(200, text).place("ball") == "50 0" and at(200, text).place("boy") == "100 0"
+}

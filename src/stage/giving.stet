@@ -10,15 +10,17 @@ fn Stage.bring(edit self, giver: Size, item: Size, receiver: Size, errand: Erran
   if @is_idle(hand) and not @carriers.moves_with(receiver, item) { @send(hand, errand, due) }
 }
 
-// The bodies have already moved in this tick, so this brings along all that these hands carry.
+// A giver or a taker may itself be in a giving hand, so offers are made again until they settle.
 fn Stage.move_giving_hands(edit self, carriers_first: [Size]) {
-  @move_hands(errand => errand is :offering(_) | :setting_down(_, _, _))
-  var shifts = List.filled(@figures.size, origin)
-  for thing in carriers_first {
-    hold = @carriers.holds[thing] else continue
-    shifts[thing] =
-      @hand_holding(thing).map(hand => @way_into(hand, thing)) else shifts[hold.carrier]
-    @figures[thing].pose.position += shifts[thing]
+  if @count_hands(:setting_down) > 0 {
+    _ = @move_hands(:setting_down)
+    @carry_along(carriers_first)
+  }
+
+  for _ in 0..@count_hands(:offering) {
+    has_moved = @move_hands(:offering)
+    @carry_along(carriers_first)
+    if not has_moved { break }
   }
 }
 

@@ -16,6 +16,15 @@ type Errand =
   | offering(taker: Hand)
   | setting_down(item: Size, carrier: Size, deck: Deck)
 
+type ErrandKind = resting | fetching | offering | setting_down
+
+table kind_of(errand: Errand) -> ErrandKind {
+  :resting               => :resting
+  :fetching(_)           => :fetching
+  :offering(_)           => :offering
+  :setting_down(_, _, _) => :setting_down
+}
+
 // The movement of a hand's resting place, measured from the shoulder as the cutout is drawn.
 type Swing { span: Span, from: Point, to: Point }
 
@@ -111,18 +120,25 @@ fn Stage.start_errand(edit self, hand: Hand, errand: Errand, span: Span) {
   motion.from = @figures[hand.owner].hands[hand.arm]
 }
 
-fn Stage.move_hands(edit self, is_chosen: fn(Errand) -> Bool) {
-  for owner in 0..@motions.size {
-    for arm in 0..@motions[owner].hands.size {
-      if is_chosen(@motions[owner].hands[arm].errand) { @move_hand(Hand { owner, arm }) }
-    }
-  }
+fn Stage.count_hands(self, kind: ErrandKind) -> Int {
+  @motions.sum(motion => motion.hands.count(hand => kind_of(hand.errand) == kind))
 }
 
-fn Stage.move_hand(edit self, hand: Hand) {
-  motion = @motions[hand.owner].hands[hand.arm]
-  goal = @goal_of(hand, motion.errand)
-  @figures[hand.owner].hands[hand.arm] = motion.from.mix(goal, ease(motion.span.progress(@now)))
+// Returns whether any of them moved.
+fn Stage.move_hands(edit self, kind: ErrandKind) -> Bool {
+  var has_moved = false
+  for owner in 0..@motions.size {
+    for arm in 0..@motions[owner].hands.size {
+      motion = @motions[owner].hands[arm]
+      if kind_of(motion.errand) != kind { continue }
+      goal = @goal_of(Hand { owner, arm }, motion.errand)
+      offset = motion.from.mix(goal, ease(motion.span.progress(@now)))
+      if offset != @figures[owner].hands[arm] { has_moved = true }
+      @figures[owner].hands[arm] = offset
+    }
+  }
+
+  has_moved
 }
 
 // Where an errand needs a hand now, measured from its shoulder.
