@@ -31,14 +31,19 @@ type Motion {
 
 type Course = still | traveling(Travel) | loose(Speed)
 
-// Shows `watch` the stage at every tick, once that tick's cues have been performed.
+// Shows `watch` the stage at every tick, once that tick's cues have been performed. If one is
+// refused, the last stage that it's shown is the one that refused it.
 pub fn play(scene: Scene, watch: fn(Stage)) {
   var stage = Stage(scene), next = 0
   for now in 0..=scene.end() {
     stage.prepare(scene.cues[next..])
     stage.advance(now)
     while scene.cues.get(next) is some(cue) and cue.span.start == now {
-      stage.perform(cue) catch reason { fail Refusal { cue, reason } }
+      stage.perform(cue) catch reason {
+        watch(stage)
+        fail Refusal { cue, reason }
+      }
+
       next += 1
     }
 
