@@ -36,7 +36,7 @@
 - A pick-up, a step, a swing or a putting-down beyond reach is refused like a handover. Exactly at
   full reach is allowed, give or take a millionth of a unit. A putting-down is measured to the part
   of the deck that's easiest to reach.
-- A giving hand doesn't set out while the taker, or the deck, rides on the thing that it holds.
+- A giving hand holds back while the taker, or the deck, rides on the thing that it holds.
 - `--at` and `--who` refuse the same scenes as the animation does. `--who` lists only the net change
   at each time.
 - Every number in a scene is within a million of 0, and a size is at least 0.01. An SVG path is only

@@ -392,3 +392,15 @@ test "a handover at full stretch works while the taker is being handed over too"
   expect refusal_of(text) == "not refused"
   expect at(200, text).place("ball") == "50 0" and at(200, text).place("boy") == "100 0"
 }
+
+test "a hand turns back when the deck that it's making for gets onto what it holds" {
+  text = playground + """
+    at 0 girl picks up ball
+    at 1.5 tray boards ball
+    at 1.8 tray falls off
+    at 2 girl puts ball on tray
+    length 2
+    """
+  expect longest_step(text, "ball") < 3.0
+  expect refusal_of(text) == "not refused"
+}

@@ -1,7 +1,12 @@
 // Plays generated stories, and checks the rules at every tick with geometry of its own.
+import random
 import ./carriers { Hold }
 import ./figure { Figure }
-import ./story { Act, Event, Move, Movement, Story, Who, grip, palm, shoulder }
+import ./geometry { Point, Pose, point }
+import ./story {
+  Act, Event, Move, Movement, Side, Story, Who, grip, palm, rests_on, seen_from, shoulder,
+}
+import ./ticks { Tick }
 import ./umpire { Recording, judge, record }
 
 // The event comes halfway through the movement, when that's at its fastest.
@@ -21,6 +26,10 @@ fn offer_move(edit story: Story, move: Move) {
 fn check_every_tick(story: Story, recording: Recording) {
   var holds: List<Hold?> = List.filled(4, none)
   for now, figures in recording.frames {
+    if now > 0 {
+      check_hand_speeds(story, recording.frames[now - 1], figures, holds)
+    }
+
     for act in story.acts {
       (thing, hold) = act.outcome()
       if act.time == now { holds[thing] = hold }
@@ -39,6 +48,35 @@ fn check_hands(story: Story, figures: [Figure], holds: [Hold?]) {
     expect (grip(figure) - palm(figures[hold.carrier], arm)).length() < 1e-5
     expect holds.count(other => other == hold) == 1
   }
+}
+
+// At its most hurried, a hand goes just over a tenth of its reach in a tick. It goes further only
+// to keep up with someone, and what it carries is no excuse.
+fn check_hand_speeds(story: Story, before: [Figure], after: [Figure], holds: [Hold?]) {
+  for owner in 0..4 {
+    for arm, reach in story.reaches {
+      load = holds.find(Hold { carrier: owner, hand: arm })
+      var keeping_up = 0.0
+      for other in 0..4 {
+        if load is some(item) and rests_on(holds, other, item) { continue }
+        targets = targets_of(after[other], after[owner], arm)
+        for i, target in targets_of(before[other], before[owner], arm) {
+          keeping_up = max(keeping_up, (targets[i] - target).length())
+        }
+      }
+
+      expect (after[owner].hands[arm] - before[owner].hands[arm]).length()
+        <= 0.107 * reach + keeping_up
+    }
+  }
+}
+
+// The points of a figure that a hand may follow, as they're seen from that hand's shoulder.
+fn targets_of(figure: Figure, owner: Figure, arm: Size) -> List<Point> {
+  eye = Pose { position: shoulder(owner, arm), angle: owner.pose.angle }
+  [figure.pose.position, grip(figure), shoulder(figure, 0), shoulder(figure, 1)].map(
+    place => seen_from(eye, place)
+  )
 }
 
 // The item changes carriers in the third of these four frames. Nobody's step grows by more than
@@ -86,4 +124,52 @@ test "in any story, carriers change as told, and nothing jumps when they do" (be
     (thing, hold) = act.outcome()
     check_no_jump(recording.frames[act.time - 2..act.time + 2], thing, hold)
   }
+}
+
+fn pick<T: Copy>(edit rng: random.Rng, choices: [T]) -> T { choices[rng.below(choices.size)] }
+
+fn any_movement(edit rng: random.Rng) -> Movement {
+  (x, y) = (rng.below(7) - 3, rng.below(7) - 3)
+  side = pick(edit rng, Side.all)
+  pick(edit rng, [Movement.moves(x, y), :turns(x), :turns_around, :swings(side, x)])
+}
+
+// Half of the time, a held thing is given away by whoever holds it.
+fn any_act(edit rng: random.Rng, time: Tick, holds: [Hold?]) -> Act {
+  (item, other, side) = (pick(edit rng, Who.all), pick(edit rng, Who.all), pick(edit rng, Side.all))
+  handover = Event.hands(item, other, side)
+  giving = pick(edit rng, [handover, handover, :puts(item, other), :lets_go(item)])
+  if holds[Int(item)] is some(hold) and hold.hand is not none and rng.below(2) == 0 {
+    return Act { time, actor: Who.all[hold.carrier], event: giving }
+  }
+
+  taking = Event.picks_up(item, side)
+  event = pick(edit rng, [taking, taking, taking, giving, :boards(other), :steps_off, :falls_off])
+  Act { time, actor: pick(edit rng, Who.all), event }
+}
+
+fn crowded_story(seed: u64) -> Story {
+  var rng = random.new(seed), time = pick(edit rng, [0, 0, 60])
+  var story = Story { spacing: pick(edit rng, [15, 30, 60]), reaches: [90.0, 50.0] }
+  var holds: List<Hold?> = List.filled(4, none)
+  for _ in 0..30 {
+    time += pick(edit rng, [0, 0, 0, 1, 1, 2, 3, 5, 10, 20])
+    if rng.below(4) == 0 {
+      offer_move(edit story, Move {
+        time,
+        mover: pick(edit rng, Who.all),
+        movement: any_movement(edit rng),
+      })
+    }
+
+    offer_act(edit story, any_act(edit rng, time, holds))
+    if story.acts.last()?.outcome() is some((thing, hold)) { holds[thing] = hold }
+  }
+
+  story
+}
+
+test "the rules hold when events come at the same time, or a few ticks apart" (seed: u64) {
+  story = crowded_story(seed)
+  check_every_tick(story, record(story))
 }

@@ -145,9 +145,14 @@ fn Umpire.giver_has_time(
   goal: fn([Figure]) -> Point,
 ) -> Bool {
   (thing, giver) = (act.outcome().0, Int(act.actor))
-  held = Hold { carrier: giver, hand: arm }
-  since =
-    @ready_since(act.time, holds => holds[thing] == held and not rests_on(holds, receiver, thing))
+  var since = @ready_since(act.time, holds => holds[thing] == Hold { carrier: giver, hand: arm })
+
+  // It holds back through any tick that the receiver spends on the thing.
+  for i in 1..@history.size {
+    ((from, holds), to) = (@history[i - 1], @history[i].0)
+    if from < to and rests_on(holds, receiver, thing) { since = max(since, to) }
+  }
+
   @has_time(giver, arm, since, act.time, goal)
 }
 

@@ -3,11 +3,15 @@ part of stage
 
 const settling_time: Tick = 20
 
-// Sends the hand that holds the item on an errand, if the giver has it yet. It waits while the
-// receiver rests on the item, since it would only push the receiver ahead of it.
+// Sends the hand that holds the item on an errand, if the giver has it yet. It holds back while
+// the receiver rests on the item, since it would only push the receiver ahead of it.
 fn Stage.bring(edit self, giver: Size, item: Size, receiver: Size, errand: Errand, due: Tick) {
   hand = @hand_of(giver, item) else return
-  if @is_idle(hand) and not @carriers.moves_with(receiver, item) { @send(hand, errand, due) }
+  if @carriers.moves_with(receiver, item) {
+    if not @is_idle(hand) { @send_back(hand) }
+  } else if @is_idle(hand) {
+    @send(hand, errand, due)
+  }
 }
 
 // A giver or a taker may itself be in a giving hand, so offers are made again until they settle.
