@@ -89,7 +89,8 @@ fn check_no_jump(frames: [List<Figure>], item: Size, hold: Hold?) {
   if hold is some(Hold { carrier, hand }) {
     carrier_spin = next[carrier].pose.angle - now[carrier].pose.angle
     if hand is some(arm) {
-      push = (shoulder(next[carrier], arm) - shoulder(now[carrier], arm)).length()
+      stiff_armed = Figure { ..next[carrier], hands: now[carrier].hands }
+      push = (palm(stiff_armed, arm) - palm(now[carrier], arm)).length()
       pivot = grip(now[item])
     }
   }
@@ -104,7 +105,7 @@ fn check_no_jump(frames: [List<Figure>], item: Size, hold: Hold?) {
   }
 }
 
-test "in any story, carriers change as told, and nothing jumps when they do" (beats: [Beat; 6]) {
+fn check_beats(beats: [Beat]) {
   var story = Story {}
   for number, beat in beats {
     act = Act { time: 300 * number + 240, actor: beat.actor, event: beat.event }
@@ -124,6 +125,20 @@ test "in any story, carriers change as told, and nothing jumps when they do" (be
     (thing, hold) = act.outcome()
     check_no_jump(recording.frames[act.time - 2..act.time + 2], thing, hold)
   }
+}
+
+test "in any story, carriers change as told, and nothing jumps when they do" (beats: [Beat; 6]) {
+  check_beats(beats)
+}
+
+test "a thing that's taken by a turning carrier gets the speed of the hand" {
+  check_beats([
+    Beat { mover: :ann, movement: :turns_around, actor: :ann, event: :steps_off },
+    Beat { mover: :cy, movement: :turns(3), actor: :cy, event: :picks_up(:bo, :left) },
+    Beat { mover: :cy, movement: :swings(:left, 0), actor: :ann, event: :picks_up(:di, :left) },
+    Beat { mover: :di, movement: :turns_around, actor: :bo, event: :boards(:bo) },
+    Beat { mover: :bo, movement: :turns(2), actor: :bo, event: :picks_up(:di, :right) },
+  ])
 }
 
 fn pick<T: Copy>(edit rng: random.Rng, choices: [T]) -> T { choices[rng.below(choices.size)] }
