@@ -1,6 +1,7 @@
 // Plays generated stories, and checks the rules at every tick with geometry of its own.
 import random
 import ./carriers { Hold }
+import ./courses { check_course }
 import ./figure { Figure }
 import ./geometry { Point, Pose, point }
 import ./story {
@@ -38,6 +39,8 @@ fn check_every_tick(story: Story, recording: Recording) {
     expect recording.holds[now] == holds
     check_hands(story, figures, holds)
   }
+
+  for thing in 0..4 { check_course(story, recording, thing) }
 }
 
 fn check_hands(story: Story, figures: [Figure], holds: [Hold?]) {

@@ -1,0 +1,92 @@
+// Checks each thing's way through a story, as its carrier sees it.
+import ./carriers { Hold }
+import ./figure { Figure }
+import ./geometry { Point, Pose, origin, point }
+import ./story { Story, nearest_on_deck, seen_from, shore }
+import ./ticks { Tick }
+import ./umpire { Recording }
+
+// What the story last told a thing to do. A landing is measured from the carrier.
+type Course = still | held | moving(shift: Point) | hopping(landing: Point, ticks: Int) | released
+
+// No wave reaches this high.
+const dry_height = 117.0
+
+pub fn check_course(story: Story, recording: Recording, thing: Size) {
+  var course = Course.still, since = 0, turns_until = 0
+  frames = recording.frames
+  for now in 0..frames.size - 1 {
+    hold = recording.holds[now][thing]
+    for move in story.moves {
+      if move.time != now or Int(move.mover) != thing { continue }
+      if move.movement is :turns(_) { turns_until = now + 60 }
+      if move.movement is :moves(x, y) {
+        course = :moving(point(F64(x), F64(y)) * 10.0)
+        since = now
+      }
+    }
+
+    for act in story.acts {
+      if act.time != now or act.outcome().0 != thing { continue }
+      landing = landing_of(frames[now], thing, hold)
+      course = match act.event {
+        :picks_up(_, _) | :hands(_, _, _) => :held
+        :boards(_) | :steps_off => :hopping(landing, 50)
+        :puts(_, _) => :hopping(landing, 20)
+        :lets_go(_) | :falls_off => :released
+      }
+
+      since = now
+      turns_until = if course is :hopping(_, ticks) { now + ticks } else { now }
+    }
+
+    before = relative(frames[max(now - 1, 0)], thing, hold)
+    (pose, next) = (relative(frames[now], thing, hold), relative(frames[now + 1], thing, hold))
+    (last_step, step) = (pose.position - before.position, next.position - pose.position)
+    elapsed = now - since
+    if now >= turns_until and course is not :released {
+      expect (next.angle - pose.angle).abs() < 1e-6
+    }
+
+    match course {
+      :held => {}  // It's in the hand, which is checked with the hands.
+      :still => expect step.length() < 1e-6
+      :moving(shift) =>
+        expect (step - shift * (eased(elapsed + 1) - eased(elapsed))).length() < 1e-6
+      :hopping(landing, ticks) => {
+        // Even the quickest hop adds under a sixtieth of its length to the step that came before.
+        if elapsed == 0 {
+          expect step.length()
+            <= last_step.length() + 0.016 * (landing - pose.position).length() + 1e-6
+        }
+
+        if elapsed >= ticks { expect (pose.position - landing).length() < 1e-6 }
+      }
+      :released => if elapsed == 0 {
+        expect step.length() <= last_step.length() + 0.01
+        if max(pose.position.y, next.position.y) < dry_height {
+          expect (step - last_step - point(0.0, 0.003)).length() < 1e-6  // Gravity adds this much.
+          expect ((next.angle - pose.angle) - (pose.angle - before.angle)).abs() < 1e-6
+        }
+      }
+    }
+  }
+}
+
+fn relative(figures: [Figure], thing: Size, hold: Hold?) -> Pose {
+  pose = figures[thing].pose
+  carrier = hold?.carrier else return pose
+  frame = figures[carrier].pose
+  Pose { position: seen_from(frame, pose.position), angle: pose.angle - frame.angle }
+}
+
+fn landing_of(figures: [Figure], thing: Size, hold: Hold?) -> Point {
+  carrier = hold?.carrier else return shore
+  seen_from(figures[carrier].pose, nearest_on_deck(figures[carrier], figures[thing].pose.position))
+}
+
+// The share of a move of 0.6 s that's done after this many ticks.
+fn eased(ticks: Tick) -> F64 {
+  share = F64(min(ticks, 60)) / 60.0
+  3.0 * share.powi(2) - 2.0 * share.powi(3)
+}
