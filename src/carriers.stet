@@ -16,6 +16,14 @@ pub type Carriers { pub readonly holds: List<Hold?>, depths: List<Size> }
       @depths[thing] == 0
     }
   }
+  // A hand holds one thing.
+  claim every thing in 0..@holds.size {
+    every other in 0..@holds.size {
+      if other != thing and is_in_hand(@holds[thing]) { @holds[other] != @holds[thing] }
+    }
+  }
+
+pub spec fn is_in_hand(hold: Hold?) -> Bool { hold is some(held) and held.hand is not none }
 
 pub fn Carriers.new(count: Size) -> Carriers {
   claim result.holds.size == count and result.holds.all(hold => hold is none)
@@ -47,6 +55,7 @@ pub fn Carriers.moves_with(self, thing: Size, base: Size) -> Bool {
 pub fn Carriers.set(edit self, thing: Size, hold: Hold?) {
   require thing < @holds.size
   require if hold is some(new) { new.carrier < @holds.size }
+  proved require if is_in_hand(hold) { not @holds.has(hold) }
 
   claim fails == (hold is some(new) and (old self).rests_on(new.carrier, thing))
   claim if fails { self == old self } else { @holds == (old @holds).with_item_at(thing, hold) }

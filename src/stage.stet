@@ -1,5 +1,5 @@
 // Plays a scene, a tick at a time.
-import ./carriers { Carriers, Hold }
+import ./carriers { Carriers, Hold, is_in_hand }
 import ./figure { Figure }
 import ./geometry { Point, Pose, mirrored, origin, point, rotated, tilt }
 import ./physics
@@ -181,6 +181,8 @@ fn Stage.perform(edit self, cue: Cue) {
 
 // Any movement that the thing was making ends, since it was measured from the old carrier.
 fn Stage.change_carrier(edit self, thing: Size, hold: Hold?) {
+  proved require if is_in_hand(hold) { not @carriers.holds.has(hold) }
+
   if @hand_holding(thing) is some(hand) { @send_back(hand) }
   @carriers.set(thing, hold) catch _ { fail Reason.would_carry_itself }
   @motions[thing].course = :still

@@ -174,6 +174,8 @@ fn Stage.pick_up(edit self, hand: Hand, item: Size) {
 
 // The event is within reach, so a hand that isn't on the item has only lacked time.
 fn Stage.grasp(edit self, hand: Hand, item: Size) {
+  proved require not @is_full(hand)
+
   if @carriers.moves_with(hand.owner, item) { fail Reason.would_carry_itself }
   if not @is_on(hand, item) { fail Reason.hand_late }
   @send_back(hand)

@@ -12,6 +12,8 @@ fn Stage.step_off(edit self, cue: Cue, landing: Point) {
 }
 
 fn Stage.step(edit self, cue: Cue, landing: Point, hold: Hold?) {
+  proved require not is_in_hand(hold)
+
   rider = cue.subject
   check_reach((landing - @figures[rider].pose.position).length(), @cutouts[rider].stride)
   @change_carrier(rider, hold)
