@@ -8,7 +8,7 @@ import ./scene { Arm, Cue, Cutout, Deck, Gait, Goal, Hand, Scene, World }
 import ./ticks { Span, Tick, Tween, ease, tick_seconds }
 import ./travel { Speed, Travel }
 
-part stage/giving, stage/hands, stage/riding
+part stage/giving, stage/hands, stage/riding, stage/rules
 
 // Each list has an item for each of the scene's cutouts.
 pub type Stage {
@@ -36,9 +36,24 @@ type Course = still | traveling(Travel) | loose(Speed)
 pub fn play(scene: Scene, watch: fn(Stage)) {
   var stage = Stage(scene), next = 0
   for now in 0..=scene.end() {
+    invariant stage.carriers.holds == holds_told(scene, next)
+    invariant 0 <= next <= scene.cues.size
+    invariant if is_in_order(scene.cues) {
+      every i, cue in scene.cues { (i < next) == (cue.span.start < now) }
+    }
+
     stage.prepare(scene.cues[next..])
     stage.advance(now)
     while scene.cues.get(next) is some(cue) and cue.span.start == now {
+      invariant stage.carriers.holds == holds_told(scene, next)
+      invariant 0 <= next <= scene.cues.size
+      invariant stage.now == now
+      invariant if is_in_order(scene.cues) {
+        every i, each in scene.cues {
+          if i < next { each.span.start <= now } else { each.span.start >= now }
+        }
+      }
+
       stage.perform(cue) catch reason {
         watch(stage)
         fail Refusal { cue, reason }
@@ -47,8 +62,18 @@ pub fn play(scene: Scene, watch: fn(Stage)) {
       next += 1
     }
 
-    watch(stage)
+    show(scene, stage, watch)
   }
+}
+
+// What's proved of every tick that's drawn or listed.
+fn show(scene: Scene, stage: Stage, watch: fn(Stage)) {
+  // The carriers are just what the cues so far have made them.
+  proved require if is_in_order(scene.cues) {
+    stage.carriers.holds == holds_told(scene, scene.cues.count(cue => cue.span.start <= stage.now))
+  }
+
+  watch(stage)
 }
 
 // The rest of the scene is played too, so that a mistake in it is still reported.
@@ -92,6 +117,8 @@ fn Stage.speed_of(self, thing: Size) -> Speed {
 // Everything moves after what it follows: a body after its carrier, a giving hand after the body
 // that it gives to, and a fetching hand last.
 fn Stage.advance(edit self, now: Tick) {
+  claim identical(@carriers, old @carriers)
+
   @now = now
   for thing in 0..@figures.size { @move_by_itself(thing) }
   _ = @move_hands(:resting)
@@ -145,6 +172,11 @@ fn Stage.follow_carrier(edit self, thing: Size, hold: Hold) {
 fn Stage.perform(edit self, cue: Cue) {
   // Nothing jumps. A cue only decides how things will move in later ticks.
   claim identical(@figures, old @figures)
+
+  // An event gives its one thing the carrier that it names. Any other cue changes no carrier, and
+  // nor does one that's refused.
+  claim @carriers.holds
+    == if succeeds { holds_after(old @carriers.holds, cue) } else { old @carriers.holds }
 
   // A handover puts the item in the taker's hand, and changes no other carrier. That hand is
   // already on the item's grip, so the item has no gap to close in the next tick either.

@@ -59,6 +59,8 @@ fn Stage.grip_of(self, item: Size) -> Point { @figures[item].to_stage(@cutouts[i
 
 // Sends hands toward the cues that are coming up. A hand that's busy starts as soon as it's free.
 fn Stage.prepare(edit self, upcoming: [Cue]) {
+  claim identical(@carriers, old @carriers) and identical(@figures, old @figures)
+
   var promised = Set<Size>()  // An item is only brought toward the first cue that gives it away.
   for cue in upcoming {
     due = cue.span.start
