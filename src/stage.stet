@@ -19,6 +19,7 @@ pub type Stage {
   pub readonly carriers: Carriers,
   motions: List<Motion>,
 }
+  claim @figures.size == @motions.size == @carriers.holds.size == @cutouts.size
 
 // What a thing is doing by itself, apart from being carried.
 type Motion {
@@ -42,12 +43,14 @@ pub fn play(scene: Scene, watch: fn(Stage)) {
       every i, cue in scene.cues { (i < next) == (cue.span.start < now) }
     }
 
+    spec before = stage.figures
     stage.prepare(scene.cues[next..])
     stage.advance(now)
     while scene.cues.get(next) is some(cue) and cue.span.start == now {
       invariant stage.carriers.holds == holds_told(scene, next)
       invariant 0 <= next <= scene.cues.size
       invariant stage.now == now
+      invariant stage.remembers(before)
       invariant if is_in_order(scene.cues) {
         every i, each in scene.cues {
           if i < next { each.span.start <= now } else { each.span.start >= now }
@@ -62,12 +65,15 @@ pub fn play(scene: Scene, watch: fn(Stage)) {
       next += 1
     }
 
-    show(scene, stage, watch)
+    show(scene, stage, proof_only(before), watch)
   }
 }
 
 // What's proved of every tick that's drawn or listed.
-fn show(scene: Scene, stage: Stage, watch: fn(Stage)) {
+fn show(scene: Scene, stage: Stage, before: ProofOnly<List<Figure>>, watch: fn(Stage)) {
+  // Speeds are measured from the frame that really came before.
+  proved require stage.remembers(before)
+
   // The carriers are just what the cues so far have made them.
   proved require if is_in_order(scene.cues) {
     stage.carriers.holds == holds_told(scene, scene.cues.count(cue => cue.span.start <= stage.now))
@@ -118,9 +124,21 @@ fn Stage.speed_of(self, thing: Size) -> Speed {
 // that it gives to, and a fetching hand last.
 fn Stage.advance(edit self, now: Tick) {
   claim identical(@carriers, old @carriers)
+  claim @remembers(old @figures)
 
   @now = now
-  for thing in 0..@figures.size { @move_by_itself(thing) }
+  for thing in 0..@figures.size {
+    invariant every done in 0..thing {
+      identical(@motions[done].previous, (old @figures)[done].pose)
+    }
+
+    invariant every later in thing..@figures.size {
+      identical(@figures[later], (old @figures)[later])
+    }
+
+    @move_by_itself(thing)
+  }
+
   _ = @move_hands(:resting)
   order = @carriers.carriers_first()
   @carry_along(order)
@@ -172,6 +190,9 @@ fn Stage.follow_carrier(edit self, thing: Size, hold: Hold) {
 fn Stage.perform(edit self, cue: Cue) {
   // Nothing jumps. A cue only decides how things will move in later ticks.
   claim identical(@figures, old @figures)
+  claim every thing in 0..@motions.size {
+    identical(@motions[thing].previous, (old @motions)[thing].previous)
+  }
 
   // An event gives its one thing the carrier that it names. Any other cue changes no carrier, and
   // nor does one that's refused.
@@ -184,6 +205,12 @@ fn Stage.perform(edit self, cue: Cue) {
     @carriers.holds == (old @carriers.holds).with_item_at(item, hold_in(taker))
       and (old self).way_into(taker, item).length() <= 2.0 * slack
       and (old self).distance_to(taker, item) <= (old self).reach_of(taker) + slack
+  }
+
+  // A released thing starts off with the speed that it had over the last tick.
+  claim if succeeds and released_by(cue) is some(thing) {
+    @motions[thing].course is :loose(speed)
+      and is_speed_between(speed, @motions[thing].previous, @figures[thing].pose)
   }
 
   // If the two arms can't meet, it's refused with the distance between their shoulders.

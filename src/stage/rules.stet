@@ -31,3 +31,24 @@ spec fn is_in_order(cues: [Cue]) -> Bool {
     every j in i..cues.size { 0 <= cues[i].span.start <= cues[j].span.start }
   }
 }
+
+// Whether the stage's record of a tick ago is these figures.
+spec fn Stage.remembers(self, figures: [Figure]) -> Bool {
+  figures.size == @motions.size
+    and every thing in 0..figures.size { identical(@motions[thing].previous, figures[thing].pose) }
+}
+
+spec fn released_by(cue: Cue) -> Size? {
+  match cue.action {
+    :fall_off => cue.subject
+    :let_go(item) => item
+    else => none
+  }
+}
+
+// Whether this speed goes from one pose to the other in a hundredth of a second.
+spec fn is_speed_between(speed: Speed, before: Pose, after: Pose) -> Bool {
+  identical(speed.velocity.x, (after.position.x - before.position.x) / 0.01)
+    and identical(speed.velocity.y, (after.position.y - before.position.y) / 0.01)
+    and identical(speed.spin, (after.angle - before.angle) / 0.01)
+}
