@@ -82,12 +82,17 @@ pub spec fn Carriers.carries(self, carrier: Int, thing: Int) -> Bool {
   @holds.get(thing) is some(some(hold)) and hold.carrier == carrier
 }
 
-// Lists every thing, each one after its carrier.
+// Whether this lists every thing, each one after its carrier.
+pub spec fn Carriers.is_carriers_first(self, things: [Size]) -> Bool {
+  things.size == @holds.size
+    and (every thing in 0..@holds.size { things.has(thing) })
+    and every i in 0..things.size {
+      every j in i..things.size { not @carries(things[j], things[i]) }
+    }
+}
+
 pub fn Carriers.carriers_first(self) -> List<Size> {
-  claim result.size == @holds.size and every thing in 0..@holds.size { result.has(thing) }
-  claim every i in 0..result.size {
-    every j in i..result.size { not @carries(result[j], result[i]) }
-  }
+  claim @is_carriers_first(result)
 
   var things: List<Size> = List.filled_by(@holds.size, thing => thing)
   things.sort_by_int(thing => @depths[thing])

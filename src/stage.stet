@@ -20,6 +20,8 @@ pub type Stage {
   motions: List<Motion>,
 }
   claim @figures.size == @motions.size == @carriers.holds.size == @cutouts.size
+  // A fetching hand is empty, so it can move last and leave nothing behind.
+  claim every thing in 0..@carriers.holds.size { not is_fetching(@motions, @carriers.holds[thing]) }
 
 // What a thing is doing by itself, apart from being carried.
 type Motion {
@@ -125,6 +127,7 @@ fn Stage.speed_of(self, thing: Size) -> Speed {
 fn Stage.advance(edit self, now: Tick) {
   claim identical(@carriers, old @carriers)
   claim @remembers(old @figures)
+  claim @all_follow_carriers()
 
   @now = now
   for thing in 0..@figures.size {
@@ -175,12 +178,25 @@ fn Motion.stepped(self, pose: Pose, axes: F64, now: Tick) -> Pose {
 
 // This starts from where things were a tick ago, so it can be done again after a hand has moved.
 fn Stage.carry_along(edit self, carriers_first: [Size]) {
-  for thing in carriers_first {
+  proved require @carriers.is_carriers_first(carriers_first)
+  claim @all_follow_carriers()
+
+  for at, thing in carriers_first {
+    invariant every done in 0..at { @follows_carrier(carriers_first[done]) }
+
     if @carriers.holds[thing] is some(hold) { @follow_carrier(thing, hold) }
   }
 }
 
 fn Stage.follow_carrier(edit self, thing: Size, hold: Hold) {
+  proved require @carriers.holds.get(thing) == some(some(hold))
+  claim @follows_carrier(thing)
+  claim every other in 0..@figures.size {
+    if (old self).follows_carrier(other) and not @carriers.carries(thing, other) {
+      @follows_carrier(other)
+    }
+  }
+
   (from, to) = (@motions[hold.carrier].previous, @figures[hold.carrier].pose)
   motion = @motions[thing]
   @figures[thing].pose = motion.stepped(motion.previous.carried(from, to), to.angle, @now)
@@ -241,6 +257,7 @@ fn Stage.perform(edit self, cue: Cue) {
 // Any movement that the thing was making ends, since it was measured from the old carrier.
 fn Stage.change_carrier(edit self, thing: Size, hold: Hold?) {
   proved require if is_in_hand(hold) { not @carriers.holds.has(hold) }
+  proved require not is_fetching(@motions, hold)
 
   if @hand_holding(thing) is some(hand) { @send_back(hand) }
   @carriers.set(thing, hold) catch _ { fail Reason.would_carry_itself }

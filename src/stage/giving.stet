@@ -6,6 +6,8 @@ const settling_time: Tick = 20
 // Sends the hand that holds the item on an errand, if the giver has it yet. It holds back while
 // the receiver rests on the item, since it would only push the receiver ahead of it.
 fn Stage.bring(edit self, giver: Size, item: Size, receiver: Size, errand: Errand, due: Tick) {
+  proved require errand is not :fetching(_)
+
   hand = @hand_of(giver, item) else return
   if @carriers.moves_with(receiver, item) {
     if not @is_idle(hand) { @send_back(hand) }
@@ -16,12 +18,17 @@ fn Stage.bring(edit self, giver: Size, item: Size, receiver: Size, errand: Erran
 
 // A giver or a taker may itself be in a giving hand, so offers are made again until they settle.
 fn Stage.move_giving_hands(edit self, carriers_first: [Size]) {
+  proved require @carriers.is_carriers_first(carriers_first) and @all_follow_carriers()
+  claim @all_follow_carriers()
+
   if @count_hands(:setting_down) > 0 {
     _ = @move_hands(:setting_down)
     @carry_along(carriers_first)
   }
 
   for _ in 0..@count_hands(:offering) {
+    invariant @all_follow_carriers()
+
     has_moved = @move_hands(:offering)
     @carry_along(carriers_first)
     if not has_moved { break }

@@ -95,6 +95,8 @@ fn Stage.fetch(edit self, hand: Hand, item: Size, due: Tick) {
 // A hand that can't get there by the time that it's due arrives late, and doesn't jump. At the
 // opening of a scene it can set out before the first frame instead.
 fn Stage.send(edit self, hand: Hand, errand: Errand, due: Tick) {
+  proved require if errand is :fetching(_) { not @is_full(hand) }
+
   way = @goal_of(hand, errand) - @figures[hand.owner].hands[hand.arm]
   needed = time_to_cover(way.length(), @reach_of(hand))
   span = if @now < 0 {
@@ -116,6 +118,8 @@ fn Stage.send_back(edit self, hand: Hand) {
 }
 
 fn Stage.start_errand(edit self, hand: Hand, errand: Errand, span: Span) {
+  proved require if errand is :fetching(_) { not @is_full(hand) }
+
   edit motion = @motions[hand.owner].hands[hand.arm]
   motion.errand = errand
   motion.span = span
@@ -128,9 +132,15 @@ fn Stage.count_hands(self, kind: ErrandKind) -> Int {
 
 // Returns whether any of them moved.
 fn Stage.move_hands(edit self, kind: ErrandKind) -> Bool {
+  claim if kind == :fetching and (old self).all_follow_carriers() { @all_follow_carriers() }
+
   var has_moved = false
   for owner in 0..@motions.size {
+    invariant if kind == :fetching and (old self).all_follow_carriers() { @all_follow_carriers() }
+
     for arm in 0..@motions[owner].hands.size {
+      invariant if kind == :fetching and (old self).all_follow_carriers() { @all_follow_carriers() }
+
       motion = @motions[owner].hands[arm]
       if kind_of(motion.errand) != kind { continue }
       goal = @goal_of(Hand { owner, arm }, motion.errand)

@@ -52,3 +52,38 @@ spec fn is_speed_between(speed: Speed, before: Pose, after: Pose) -> Bool {
     and identical(speed.velocity.y, (after.position.y - before.position.y) / 0.01)
     and identical(speed.spin, (after.angle - before.angle) / 0.01)
 }
+
+spec fn is_fetching(motions: [Motion], hold: Hold?) -> Bool {
+  hold is some(held)
+    and held.hand is some(arm)
+    and held.carrier < motions.size
+    and arm < motions[held.carrier].hands.size
+    and motions[held.carrier].hands[arm].errand is :fetching(_)
+}
+
+// A carried thing has kept its place and its angle as its carrier sees them, apart from its own
+// move and turn. If it's held, it has then been shifted by the way from its grip to the hand.
+spec fn Stage.follows_carrier(self, thing: Int) -> Bool {
+  some(some(hold)) = @carriers.holds.get(thing) else return true
+  (motion, figure) = (@motions[thing], @figures[thing])
+  (was, carrier) = (@motions[hold.carrier].previous, @figures[hold.carrier])
+  fixed = carrier.pose.to_stage(was.from_stage(motion.previous.position))
+  base = if motion.course is :traveling(travel) {
+    fixed + rotated(travel.step(@now), carrier.pose.angle)
+  } else {
+    fixed
+  }
+
+  angle = motion.previous.angle + (carrier.pose.angle - was.angle) + motion.turn.step(@now)
+  arm = hold.hand else return identical(figure.pose, Pose { position: base, angle })
+  arms = @cutouts[hold.carrier].arms
+  if arm >= arms.size or arm >= carrier.hands.size { return false }
+
+  palm = carrier.to_stage(arms[arm].shoulder) + rotated(carrier.hands[arm], carrier.pose.angle)
+  grip = base + rotated(mirrored(@cutouts[thing].grip, figure.facing), angle)
+  identical(figure.pose, Pose { position: base + (palm - grip), angle })
+}
+
+spec fn Stage.all_follow_carriers(self) -> Bool {
+  every thing in 0..@figures.size { @follows_carrier(thing) }
+}
