@@ -9,6 +9,8 @@ const usual_duration = 50
 pub data Cast { numbers: read Map<Text, Size>, cutouts: [Cutout] }
 
 pub fn read_cue(edit words: Words, cast: Cast) -> Cue {
+  claim if succeeds { result.span.start >= 0 }
+
   start = words.time()
   sentence = words.unread()
   subject = read_thing(edit words, cast)

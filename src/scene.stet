@@ -84,6 +84,12 @@ pub type Outline =
 // A movement or an event. Cutouts are named by their positions in the scene's list.
 pub data Cue { line: Int, sentence: Text, span: Span, subject: Size, action: Action }
 
+pub spec fn is_in_order(cues: [Cue]) -> Bool {
+  every i in 0..cues.size {
+    every j in i..cues.size { 0 <= cues[i].span.start <= cues[j].span.start }
+  }
+}
+
 pub type Action =
   | move(Gait, Goal)
   | turn_to(angle: F64)

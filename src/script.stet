@@ -2,13 +2,18 @@
 import ./cues { Cast, read_cue }
 import ./geometry { Point, origin, point }
 import ./refusal { check_reach }
-import ./scene { Arm, Cutout, Deck, Ground, Leg, Mistake, Outline, Scene, Shape, Water, World }
+import ./scene {
+  Arm, Cutout, Deck, Ground, Leg, Mistake, Outline, Scene, Shape, Water, World, is_in_order,
+}
 import ./ticks { in_seconds }
 import ./words { Words }
 
 type Reader { scene: Scene = Scene {}, cutout_numbers: Map<Text, Size> = Map() }
+  claim every cue in @scene.cues { cue.span.start >= 0 }
 
 pub fn parse(text: Str) -> Scene {
+  claim if succeeds { is_in_order(result.cues) }
+
   var reader = Reader {}
   for index, line in text.trim_prefix("\u{feff}").lines() {
     var words = Words(index + 1, line)

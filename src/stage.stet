@@ -4,7 +4,7 @@ import ./figure { Figure }
 import ./geometry { Point, Pose, mirrored, origin, point, rotated, tilt }
 import ./physics
 import ./refusal { Reason, Refusal, check_reach, slack }
-import ./scene { Arm, Cue, Cutout, Deck, Gait, Goal, Hand, Scene, World }
+import ./scene { Arm, Cue, Cutout, Deck, Gait, Goal, Hand, Scene, World, is_in_order }
 import ./ticks { Span, Tick, Tween, ease, tick_seconds }
 import ./travel { Speed, Travel }
 
@@ -236,6 +236,27 @@ fn Stage.perform(edit self, cue: Cue) {
     if distance > (old self).reach_of(giver) + (old self).reach_of(taker) + slack {
       fails Reason.beyond_reach(reported, _) and reported == distance
     }
+  }
+
+  // A handover is never refused with any other distance, or when the two arms can meet.
+  claim if cue.action is :hand_over(item, taker) and fails Reason.beyond_reach(distance, reach) {
+    (old self).hand_of(cue.subject, item) is some(giver)
+      and identical(
+        distance,
+        ((old self).shoulder_of(taker) - (old self).shoulder_of(giver)).length(),
+      )
+      and identical(reach, (old self).reach_of(giver) + (old self).reach_of(taker))
+      and not distance <= reach + slack
+  }
+
+  // Whatever is carried can fall off, and whatever is held can be let go by its holder.
+  claim if cue.action is :fall_off {
+    succeeds == ((old @carriers.holds).get(cue.subject) is some(some(_)))
+  }
+
+  claim if cue.action is :let_go(item) {
+    succeeds
+      == ((old @carriers).carries(cue.subject, item) and is_in_hand((old @carriers.holds)[item]))
   }
 
   match cue.action {

@@ -26,12 +26,6 @@ spec fn holds_told(scene: Scene, count: Int) -> [Hold?] {
   holds_after(holds_told(scene, count - 1), cue)
 }
 
-spec fn is_in_order(cues: [Cue]) -> Bool {
-  every i in 0..cues.size {
-    every j in i..cues.size { 0 <= cues[i].span.start <= cues[j].span.start }
-  }
-}
-
 // Whether the stage's record of a tick ago is these figures.
 spec fn Stage.remembers(self, figures: [Figure]) -> Bool {
   figures.size == @motions.size
