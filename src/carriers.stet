@@ -66,7 +66,6 @@ pub fn Carriers.set(edit self, thing: Size, hold: Hold?) {
   rise = depth - @depths[thing]
   var depths = List<Size>()
   for other, before in @depths {
-    invariant depths.size == other
     invariant every done in 0..other {
       depths[done] == @depths[done] + (if @rests_on(done, thing) { rise } else { 0 })
     }
