@@ -404,3 +404,8 @@ test "a hand turns back when the deck that it's making for gets onto what it hol
   expect longest_step(text, "ball") < 3.0
   expect refusal_of(text) == "not refused"
 }
+
+test "a walker who's picked up stops walking" {
+  text = playground + "at 0 boy walks by -100 0 in 2\nat 1 girl picks up boy"
+  expect at(each(140..150), text).figure("boy").leg_angle.abs() < 0.01
+}
