@@ -249,6 +249,8 @@ fn Stage.perform(edit self, cue: Cue) {
       and not distance <= reach + slack
   }
 
+  claim if fails Reason.would_carry_itself { would_close_ring(old @carriers, cue) }
+
   // Whatever is carried can fall off, and whatever is held can be let go by its holder.
   claim if cue.action is :fall_off {
     succeeds == ((old @carriers.holds).get(cue.subject) is some(some(_)))

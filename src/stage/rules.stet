@@ -26,6 +26,15 @@ spec fn holds_told(scene: Scene, count: Int) -> [Hold?] {
   holds_after(holds_told(scene, count - 1), cue)
 }
 
+spec fn would_close_ring(carriers: Carriers, cue: Cue) -> Bool {
+  match cue.action {
+    :board(carrier) => carriers.rests_on(carrier, cue.subject)
+    :put_on(item, carrier) => carriers.rests_on(carrier, item)
+    :pick_up(item, hand) | :hand_over(item, hand) => carriers.rests_on(hand.owner, item)
+    else => false
+  }
+}
+
 // Whether the stage's record of a tick ago is these figures.
 spec fn Stage.remembers(self, figures: [Figure]) -> Bool {
   figures.size == @motions.size
