@@ -7,6 +7,7 @@
   so the author says when she falls off.
 - How fast may a hand hurry before it counts as a jump? Its reach in 0.2 s, for now. So a handover
   that comes too soon after its pick-up is refused though the arms could meet, even with both at 0.
+- Is a step that the author squeezes `in 0.01` a jump? It's accepted, for now, as a move that fast is.
 
 ## Rules that must always hold
 1. Nothing jumps position when its carrier changes.
@@ -15,6 +16,8 @@
 4. A handover beyond reach is refused, with its time and distance.
 5. What's carried goes wherever its carrier goes.
 6. A released thing starts off with the speed that it had.
+7. Only an event changes a carrier, and only that of the thing that it's about.
+8. A hand holds one thing.
 
 ## Other rules
 - Cues with the same time happen in the order written.
@@ -26,8 +29,7 @@
   One that's released inside the ground rests there.
 - A rider may walk past the end of a deck, and is still carried. It doesn't flip when its carrier
   turns around.
-- A hand holds one thing. A held thing can turn about its grip, step away or fall off, but a move of
-  its own is refused.
+- A held thing can turn about its grip, step away or fall off, but a move of its own is refused.
 - A thing that's picked up keeps its tilt, and takes on its carrier's speed at once. One that steps
   or is put on a deck blends into the new speed, and comes upright.
 - A hand that's freed late hurries to its next event, which is refused if it can't get there. It
@@ -37,6 +39,8 @@
   full reach is allowed, give or take a millionth of a unit. A putting-down is measured to the part
   of the deck that's easiest to reach.
 - A giving hand holds back while the taker, or the deck, rides on the thing that it holds.
+- If two held things are each being handed to the other at once, they may fall just short when all
+  four arms are at full stretch.
 - `--at` and `--who` refuse the same scenes as the animation does. `--who` lists only the net change
   at each time.
 - Every number in a scene is within a million of 0, and a size is at least 0.01. An SVG path is only
