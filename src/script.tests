@@ -74,3 +74,9 @@ test "arms are checked as they're read" {
   )
   expect mistake_in("cutout a at 0 0\narm paw red 1 from 0 0 to 3 4 reach 5\n{lines}") == message
 }
+
+test "a step that's squeezed into a frame is refused, since it would be a jump" {
+  text = "cutout turtle at 100 0\ndeck 40 at 0\ncutout girl at 20 0\nat 1 girl boards turtle in "
+  expect mistake_in(text + "0.01") == "4: a step takes at least 0.2 s, or it would be a jump"
+  expect mistake_in(text + "0.2") == "no mistake"
+}
