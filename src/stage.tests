@@ -409,3 +409,17 @@ test "a walker who's picked up stops walking" {
   text = playground + "at 0 boy walks by -100 0 in 2\nat 1 girl picks up boy"
   expect at(each(140..150), text).figure("boy").leg_angle.abs() < 0.01
 }
+
+test "however little time a step is given, it takes many frames or the scene is refused" {
+  (duration, stride) = (each(1..=30), each(60, 1000))
+  step = each("girl boards turtle", "bird steps off to 100 30")
+  text = ferry.replace("at 0 bird", "stride {stride}\nat 0 bird")
+    + "at 1 {step} in 0.{duration.zero_pad(2)}"
+  _ = script.parse(text) catch _ {
+    expect duration < 20
+    return
+  }
+
+  // Neither step is longer than 60.
+  expect refusal_of(text) == "not refused" and longest_step(text, "bird") < 6.0
+}
