@@ -7,7 +7,8 @@
   so the author says when she falls off.
 - How fast may a hand hurry before it counts as a jump? Its reach in 0.2 s, for now. So a handover
   that comes too soon after its pick-up is refused though the arms could meet, even with both at 0.
-- Is a step that the author squeezes `in 0.01` a jump? It's accepted, for now, as a move that fast is.
+- How quick may a step on or off a deck be before it counts as a jump? 0.2 s, for now, however short
+  the step is. A move changes no carrier, so it may be as quick as the author likes.
 
 ## Rules that must always hold
 1. Nothing jumps position when its carrier changes.

@@ -1,6 +1,7 @@
 // Reads a line such as "at 2 girl walks to 300 400 in 1.5", from after its "at".
 import ./scene { Action, Cue, Cutout, Gait, Goal, Hand }
-import ./ticks { Span, Tick }
+import ./ticks { Span, Tick, in_seconds }
+import ./travel { quickest_hop }
 import ./words { Words }
 
 const usual_duration = 50
@@ -21,15 +22,23 @@ pub fn read_cue(edit words: Words, cast: Cast) -> Cue {
 
 fn read_duration(edit words: Words, action: Action) -> Tick {
   match action {
-    :move(_, _)
-      | :turn_to(_)
-      | :turn_by(_)
-      | :turn_around
-      | :board(_)
-      | :step_off(_)
-      | :swing(_, _) => if words.eat("in") { words.duration() } else { usual_duration }
+    :move(_, _) | :turn_to(_) | :turn_by(_) | :turn_around | :swing(_, _) => read_in(edit words)
+    :board(_) | :step_off(_) => {
+      duration = read_in(edit words)
+      if duration < quickest_hop {
+        fail words.mistake(
+          "a step takes at least {in_seconds(quickest_hop)} s, or it would be a jump"
+        )
+      }
+
+      duration
+    }
     :fall_off | :pick_up(_, _) | :let_go(_) | :hand_over(_, _) | :put_on(_, _) => 0
   }
+}
+
+fn read_in(edit words: Words) -> Tick {
+  if words.eat("in") { words.duration() } else { usual_duration }
 }
 
 fn read_thing(edit words: Words, cast: Cast) -> Size {

@@ -6,7 +6,7 @@ import ./physics
 import ./refusal { Reason, Refusal, check_reach, slack }
 import ./scene { Arm, Cue, Cutout, Deck, Gait, Goal, Hand, Scene, World, is_in_order }
 import ./ticks { Span, Tick, Tween, ease, tick_seconds }
-import ./travel { Speed, Travel }
+import ./travel { Speed, Travel, quickest_hop }
 
 part stage/giving, stage/hands, stage/riding, stage/rules
 

@@ -9,6 +9,9 @@ const pace_height = 3.0
 const pace_angle = 26.0
 const hop_height_per_length = 0.3
 
+// A thing that changes carriers takes at least this long to get to its landing.
+pub const quickest_hop: Tick = 20
+
 // In stage units and degrees a second.
 pub data Speed { velocity: Point, spin: F64 }
 

@@ -1,8 +1,6 @@
 // Passing a held thing to another hand, or onto a deck.
 part of stage
 
-const settling_time: Tick = 20
-
 // Sends the hand that holds the item on an errand, if the giver has it yet. It holds back while
 // the receiver rests on the item, since it would only push the receiver ahead of it.
 fn Stage.bring(edit self, giver: Size, item: Size, receiver: Size, errand: Errand, due: Tick) {
@@ -75,5 +73,5 @@ fn Stage.put_on(edit self, owner: Size, item: Size, carrier: Size) {
   if not (has_had_time or (landing - base).length() <= slack) { fail Reason.hand_late }
 
   @change_carrier(item, Hold { carrier })
-  @settle(item, landing, Span { start: @now, end: @now + settling_time })
+  @settle(item, landing, Span { start: @now, end: @now + quickest_hop })
 }
