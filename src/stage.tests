@@ -423,3 +423,17 @@ test "however little time a step is given, it takes many frames or the scene is 
   // Neither step is longer than 60.
   expect refusal_of(text) == "not refused" and longest_step(text, "bird") < 6.0
 }
+
+const toss = playground + """
+  at 0 girl picks up ball
+  at 1 girl swings right to 0 10 in 0.3
+  at 1.15 girl lets go of ball
+  at 1.45 girl picks up ball
+
+  """
+
+test "a throw isn't spoiled by a handover that comes after the catch" {
+  // The ball leaves 0 20 at about 100 a second, straight up.
+  cue = each("", "at 1.7 girl hands ball to boy", "at 1.7 girl puts ball on tray")
+  expect at(145, toss + cue).place("ball") == "0 17.04"
+}
