@@ -191,3 +191,19 @@ test "the rules hold when events come at the same time, or a few ticks apart" (s
   story = crowded_story(seed)
   check_every_tick(story, record(story))
 }
+
+// Where everything is in each tick up to this one, if the story has only its first few acts.
+fn poses_until(story: Story, act_count: Size, time: Tick) -> List<List<Pose>> {
+  frames = record(Story { ..story, acts: story.acts[..act_count] }).frames
+  frames.first_items(time + 1).map(figures => figures.map(figure => figure.pose))
+}
+
+test "giving a thing away moves nothing until the giver has got it for the last time" (seed: u64) {
+  story = crowded_story(seed)
+  for number, act in story.acts {
+    if act.event is not :hands(_, _, _) | :puts(_, _) { continue }
+    taking = story.acts[..number].last_where(earlier => earlier.outcome().0 == act.outcome().0)
+      else panic("the giver has never had it")
+    expect poses_until(story, number + 1, taking.time) == poses_until(story, number, taking.time)
+  }
+}
