@@ -39,6 +39,8 @@
 - A pick-up, a step, a swing or a putting-down beyond reach is refused like a handover. Exactly at
   full reach is allowed, give or take a millionth of a unit. A putting-down is measured to the part
   of the deck that's easiest to reach.
+- A hand only brings a thing toward its next change of carrier. So a thing that's thrown, caught and
+  handed on is thrown just as if the handover weren't there.
 - A giving hand holds back while the taker, or the deck, rides on the thing that it holds.
 - If two held things are each being handed to the other at once, they may fall just short when all
   four arms are at full stretch.

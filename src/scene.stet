@@ -84,6 +84,15 @@ pub type Outline =
 // A movement or an event. Cutouts are named by their positions in the scene's list.
 pub data Cue { line: Int, sentence: Text, span: Span, subject: Size, action: Action }
 
+// The thing whose carrier it changes, if it's an event.
+pub fn Cue.thing_passed(self) -> Size? {
+  match @action {
+    :board(_) | :step_off(_) | :fall_off => @subject
+    :pick_up(item, _) | :let_go(item) | :hand_over(item, _) | :put_on(item, _) => item
+    :move(_, _) | :turn_to(_) | :turn_by(_) | :turn_around | :swing(_, _) => none
+  }
+}
+
 pub spec fn is_in_order(cues: [Cue]) -> Bool {
   every i in 0..cues.size {
     every j in i..cues.size { 0 <= cues[i].span.start <= cues[j].span.start }

@@ -61,26 +61,25 @@ fn Stage.grip_of(self, item: Size) -> Point { @figures[item].to_stage(@cutouts[i
 fn Stage.prepare(edit self, upcoming: [Cue]) {
   claim identical(@carriers, old @carriers) and identical(@figures, old @figures)
 
-  var promised = Set<Size>()  // An item is only brought toward the first cue that gives it away.
+  var passed = Set<Size>()  // An item is only brought toward its next change of carrier.
   for cue in upcoming {
     due = cue.span.start
     if due - @now > reaching_time { break }
     match cue.action {
       :pick_up(item, hand) => @fetch(hand, item, due)
       :hand_over(item, taker) => {
-        if not promised.has(item) {
+        if not passed.has(item) {
           @bring(cue.subject, item, taker.owner, :offering(taker), due)
         }
 
-        promised.add(item)
         @fetch(taker, item, due)
       }
-      :put_on(item, carrier) if @cutouts[carrier].deck is some(deck) and not promised.has(item) => {
+      :put_on(item, carrier) if @cutouts[carrier].deck is some(deck) and not passed.has(item) =>
         @bring(cue.subject, item, carrier, :setting_down(item, carrier, deck), due)
-        promised.add(item)
-      }
       else => {}
     }
+
+    if cue.thing_passed() is some(thing) { passed.add(thing) }
   }
 }
 
