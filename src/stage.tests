@@ -437,3 +437,23 @@ test "a throw isn't spoiled by a handover that comes after the catch" {
   cue = each("", "at 1.7 girl hands ball to boy", "at 1.7 girl puts ball on tray")
   expect at(145, toss + cue).place("ball") == "0 17.04"
 }
+
+test "a handover isn't refused because the taker is about to be handed to the thing" {
+  text = """
+    cutout mum at 0 0
+      arm right tan 4 from 0 0 to 0 0 reach 100
+    cutout dad at 60 0
+      arm right tan 4 from 0 0 to 0 0 reach 100
+    cutout cat at 0 0
+      arm paw tan 4 from 0 0 to 0 0 reach 10
+    cutout dog at 60 0
+      arm paw tan 4 from 0 0 to 0 0 reach 10
+    at 0 mum picks up cat
+    at 0 dad picks up dog
+    at 1.9 dad moves by 0 40 in 0.2
+    at 2 mum hands cat to dog
+    at 2 dog lets go of cat
+    at 2 dad hands dog to cat
+    """
+  expect refusal_of(text) == "not refused"
+}
