@@ -457,3 +457,36 @@ test "a handover isn't refused because the taker is about to be handed to the th
     """
   expect refusal_of(text) == "not refused"
 }
+
+// An owner holds a pet, and is halfway through a move at 2 s.
+type Owner { x: i8, y: i8, across: i8, down: i8, reach: u8, pet_reach: u8 }
+
+test "a circle of handovers is late only if its last is hard on the heels of its first" (
+  owners: [Owner; 3],
+) {
+  (count, gap) = (each(2, 3), each(0, 5, 30))
+  var text = "gravity 0.01\n", cues = ""
+  for i, owner in owners[..count] {
+    (time, next) = (decimal(2.0 + F64(i * gap) / 100.0), (i + 1) % count)
+    text += """
+      cutout owner{i} at {owner.x / 4} {owner.y / 4}
+        arm right tan 4 from 0 0 to 0 0 reach {Int(owner.reach) + 100}
+      cutout pet{i} at {owner.x / 4} {owner.y / 4}
+        arm paw tan 4 from 0 0 to 0 0 reach {owner.pet_reach / 8 + 1}
+
+      """
+    cues += """
+      at 0 owner{i} picks up pet{i}
+      at 1.8 owner{i} moves by {owner.across / 4} {owner.down / 4} in 0.4
+      at {time} owner{i} hands pet{i} to pet{next}
+      at {time} pet{next} lets go of pet{i}
+
+      """
+  }
+
+  scene = script.parse(text + cues)
+  play(scene, _ => {}) catch Refusal { cue, reason } {
+    is_hurried = cue.sentence.ends_with("pet0") and cue.span.start < 230
+    expect reason is :beyond_reach(_, _) or (is_hurried and reason is :hand_late)
+  }
+}
