@@ -41,9 +41,9 @@
   of the deck that's easiest to reach.
 - A hand only brings a thing toward its next change of carrier. So a thing that's thrown, caught and
   handed on is thrown just as if the handover weren't there.
-- A giving hand holds back while the taker, or the deck, rides on the thing that it holds.
-- If two held things are each being handed to the other at once, they may fall just short when all
-  four arms are at full stretch.
+- A giving hand holds back while the taker, or the deck, rides on the thing that it holds, or is
+  being brought to that thing for an earlier event. So if two held things are to be given to each
+  other, the second waits for the first.
 - `--at` and `--who` refuse the same scenes as the animation does. `--who` lists only the net change
   at each time.
 - Every number in a scene is within a million of 0, and a size is at least 0.01. An SVG path is only

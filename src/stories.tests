@@ -207,3 +207,19 @@ test "giving a thing away moves nothing until the giver has got it for the last 
     expect poses_until(story, number + 1, taking.time) == poses_until(story, number, taking.time)
   }
 }
+
+test "of two things that are to be put on each other, the second waits for the first" {
+  (delay, is_accepted) = each((1, false), (30, true))
+  story = Story {
+    acts: [
+      Act { time: 0, actor: :ann, event: :picks_up(:bo, :right) },
+      Act { time: 0, actor: :cy, event: :picks_up(:di, :left) },
+      Act { time: 200, actor: :ann, event: :puts(:bo, :di) },
+      Act { time: 200, actor: :bo, event: :falls_off },
+      Act { time: 200 + delay, actor: :cy, event: :puts(:di, :bo) },
+    ],
+  }
+
+  expect judge(story) == is_accepted
+  if is_accepted { check_every_tick(story, record(story)) }
+}

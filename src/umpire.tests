@@ -16,7 +16,12 @@ pub data Recording {
 }
 
 // The history has the holds after each event so far, with its time.
-type Umpire { reaches: [F64; 2], frames: [List<Figure>], history: List<(Tick, List<Hold?>)> }
+type Umpire {
+  reaches: [F64; 2],
+  acts: [Act],
+  frames: [List<Figure>],
+  history: List<(Tick, List<Hold?>)>,
+}
 
 const long_ago = -1000
 
@@ -40,6 +45,7 @@ pub fn judge(story: Story) -> Bool {
   var holds: List<Hold?> = List.filled(4, none)
   var umpire = Umpire {
     reaches: story.reaches,
+    acts: story.acts,
     frames: recording.frames,
     history: [(long_ago, holds)],
   }
@@ -147,13 +153,35 @@ fn Umpire.giver_has_time(
   (thing, giver) = (act.outcome().0, Int(act.actor))
   var since = @ready_since(act.time, holds => holds[thing] == Hold { carrier: giver, hand: arm })
 
-  // It holds back through any tick that the receiver spends on the thing.
+  // It holds back through any tick that the receiver spends on the thing, or on its way to it.
   for i in 1..@history.size {
     ((from, holds), to) = (@history[i - 1], @history[i].0)
-    if from < to and rests_on(holds, receiver, thing) { since = max(since, to) }
+    bound_for = destinations(holds, @acts[i - 1..@history.size - 1])
+    if from < to and follows(holds, bound_for, receiver, thing) { since = max(since, to) }
   }
 
   @has_time(giver, arm, since, act.time, goal)
+}
+
+// Whom each thing is on its way to, while these acts are still to come.
+fn destinations(holds: [Hold?], to_come: [Act]) -> List<Size?> {
+  var bound_for: List<Size?> = List.filled(4, none)
+  for number, act in to_come {
+    (thing, some(hold)) = act.outcome() else continue
+    is_next = to_come[..number].all(earlier => earlier.outcome().0 != thing)
+    is_giving = act.event is :hands(_, _, _) | :puts(_, _)
+    if is_next and is_giving and not follows(holds, bound_for, hold.carrier, thing) {
+      bound_for[thing] = hold.carrier
+    }
+  }
+
+  bound_for
+}
+
+fn follows(holds: [Hold?], bound_for: [Size?], thing: Size, leader: Size) -> Bool {
+  thing == leader
+    or (holds[thing] is some(hold) and follows(holds, bound_for, hold.carrier, leader))
+    or (bound_for[thing] is some(receiver) and follows(holds, bound_for, receiver, leader))
 }
 
 fn Umpire.ready_since(self, now: Tick, is_ready: fn([Hold?]) -> Bool) -> Tick {

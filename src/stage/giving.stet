@@ -1,20 +1,47 @@
 // Passing a held thing to another hand, or onto a deck.
 part of stage
 
+// For each thing that's on its way to someone, who that is.
+type Receivers = Map<Size, Size>
+
 // Sends the hand that holds the item on an errand, if the giver has it yet. It holds back while
-// the receiver rests on the item, since it would only push the receiver ahead of it.
-fn Stage.bring(edit self, giver: Size, item: Size, receiver: Size, errand: Errand, due: Tick) {
+// the receiver trails the item, since it would only push the receiver ahead of it.
+fn Stage.bring(
+  edit self,
+  cue: Cue,
+  item: Size,
+  receiver: Size,
+  errand: Errand,
+  edit receivers: Receivers,
+) {
   proved require errand is not :fetching(_)
 
-  hand = @hand_of(giver, item) else return
-  if @carriers.moves_with(receiver, item) {
+  hand = @hand_of(cue.subject, item) else return
+  if @trails(receiver, item, receivers) {
     if not @is_idle(hand) { @send_back(hand) }
-  } else if @is_idle(hand) {
-    @send(hand, errand, due)
+    return
   }
+
+  receivers[item] = receiver
+  if @is_idle(hand) { @send(hand, errand, cue.span.start) }
+}
+
+// Whether moving the leader moves the thing, through any chain of carriers and receivers.
+fn Stage.trails(self, thing: Size, leader: Size, receivers: Receivers) -> Bool {
+  var waiting: List<Size> = [thing], seen = Set<Size>()
+  while waiting.pop() is some(link) {
+    if link == leader { return true }
+    if seen.has(link) { continue }
+    seen.add(link)
+    if @carriers.holds[link] is some(hold) { waiting.push(hold.carrier) }
+    if receivers.get(link) is some(receiver) { waiting.push(receiver) }
+  }
+
+  false
 }
 
 // A giver or a taker may itself be in a giving hand, so offers are made again until they settle.
+// `bring` lets no hands chase each other in a circle, so each round settles at least one more.
 fn Stage.move_giving_hands(edit self, carriers_first: [Size]) {
   proved require @carriers.is_carriers_first(carriers_first) and @all_follow_carriers()
   claim @all_follow_carriers()

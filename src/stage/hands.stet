@@ -62,6 +62,7 @@ fn Stage.prepare(edit self, upcoming: [Cue]) {
   claim identical(@carriers, old @carriers) and identical(@figures, old @figures)
 
   var passed = Set<Size>()  // An item is only brought toward its next change of carrier.
+  var receivers = Receivers()
   for cue in upcoming {
     due = cue.span.start
     if due - @now > reaching_time { break }
@@ -69,13 +70,13 @@ fn Stage.prepare(edit self, upcoming: [Cue]) {
       :pick_up(item, hand) => @fetch(hand, item, due)
       :hand_over(item, taker) => {
         if not passed.has(item) {
-          @bring(cue.subject, item, taker.owner, :offering(taker), due)
+          @bring(cue, item, taker.owner, :offering(taker), edit receivers)
         }
 
         @fetch(taker, item, due)
       }
       :put_on(item, carrier) if @cutouts[carrier].deck is some(deck) and not passed.has(item) =>
-        @bring(cue.subject, item, carrier, :setting_down(item, carrier, deck), due)
+        @bring(cue, item, carrier, :setting_down(item, carrier, deck), edit receivers)
       else => {}
     }
 
