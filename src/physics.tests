@@ -48,3 +48,23 @@ test "light things flutter down or rise, on the wind" {
   pose = after(300, "wind 20\ncutout a at 0 0\n{weight}")
   expect 40.0 < pose.position.x < 60.0 and 50.0 < pose.position.y * direction < 200.0
 }
+
+// How far the scene's first cutout goes up and down during one wave, once it has had time to
+// settle.
+fn bobbing(text: Str) -> F64 {
+  scene = script.parse(text)
+  var pose = Pose { position: scene.cutouts[0].start }, total = 0.0
+  var speed = Speed { velocity: point(0.0, 0.0), spin: 0.0 }
+  for now in 1..=1000 + wave_period {
+    before = pose.position.y
+    drift(scene.world, scene.cutouts[0], now, edit pose, edit speed)
+    if now > 1000 { total += (pose.position.y - before).abs() }
+  }
+
+  total
+}
+
+test "a thing that floats on the very top of the water doesn't shiver" {
+  // The water itself goes 5 up and 5 down.
+  expect 9.9 < bobbing("water blue at 200\ncutout a at 0 190\nfloats 0.01") < 10.1
+}
