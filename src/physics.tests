@@ -68,3 +68,9 @@ test "a thing that floats on the very top of the water doesn't shiver" {
   // The water itself goes 5 up and 5 down.
   expect 9.9 < bobbing("water blue at 200\ncutout a at 0 190\nfloats 0.01") < 10.1
 }
+
+test "whatever its draft and the gravity, a floater ends up bobbing with the waves" (size: u8) {
+  (gravity, scale) = (each(100, 600, 3000, 20_000), each(0.01, 0.1))
+  draft = (F64(size) + 1.0) * scale
+  expect bobbing("gravity {gravity}\nwater blue at 200\ncutout a at 0 190\nfloats {draft}") < 11.0
+}
