@@ -28,6 +28,7 @@
   in mid-air, and a move takes over from a fall.
 - Released things meet the ground and the water, and pass through other cutouts and their decks.
   One that's released inside the ground rests there.
+- A floater lies at least a five-thousandth of `gravity` deep, which is 0.12 by default.
 - A rider may walk past the end of a deck, and is still carried. It doesn't flip when its carrier
   turns around.
 - A held thing can turn about its grip, step away or fall off, but a move of its own is refused.

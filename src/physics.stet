@@ -28,7 +28,9 @@ pub fn drift(world: World, cutout: Cutout, now: Tick, edit pose: Pose, edit spee
   speed.velocity.y += world.gravity * cutout.weight.pull * tick_seconds
   drag(edit speed, cutout.weight.air_drag, flow: world.wind)
   if world.water is some(water) {
-    soak(world, cutout, from.y - surface(water, from.x, now), pose.angle, edit speed)
+    // A depth from the start of the tick would be stale, and give a floater energy with each bob.
+    midway = from + velocity / 2.0 * tick_seconds
+    soak(world, cutout, midway.y - surface(water, midway.x, now), pose.angle, edit speed)
   }
 
   // The mean velocity over the tick makes a free fall an exact parabola.
@@ -57,9 +59,11 @@ fn surface(water: Water, x: F64, now: Tick) -> F64 {
 fn soak(world: World, cutout: Cutout, depth: F64, angle: F64, edit speed: Speed) {
   if depth <= 0.0 { return }
 
-  // At its draft, the water bears a floater's whole weight.
+  // At its draft, the water bears a floater's whole weight. With less than the least, it would bob
+  // faster than the ticks can follow.
+  least_draft = 2.0 * world.gravity * tick_seconds * tick_seconds
   lift = match cutout.draft {
-    some(draft) => min(depth / draft, 2.0)
+    some(draft) => min(depth / max(draft, least_draft), 2.0)
     none => sinker_lift * min(depth / sinker_depth, 1.0)
   }
 
