@@ -1,0 +1,26 @@
+#!/bin/sh
+set -e
+
+echo 'cutout ball at 1 2' > scene
+cp scene copy
+ln -s scene symlink
+ln scene hardlink
+
+is_refused() {
+  status=0
+  "$PROGRAM" "$@" 2> error || status=$?
+  test "$status" = 2
+  grep -q 'would overwrite the scene' error
+  cmp scene copy
+}
+
+# The scene is never overwritten, however it's read and by whatever name.
+for out in scene ./scene symlink hardlink; do
+  is_refused scene --out "$out"
+  is_refused - --out "$out" < scene
+done
+
+# Any other file is, whether it's new or not.
+"$PROGRAM" - --out picture < scene
+"$PROGRAM" - --out picture < scene
+"$PROGRAM" scene | cmp - picture
