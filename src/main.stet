@@ -31,13 +31,24 @@ fn render(scene: Scene, options: Options) -> Text {
   svg.draw(scene, still)
 }
 
-fn run(options: Options) {
-  (source, out) = (options.scene.path(), options.out?.path())
-  if source is some(from) and out is some(to) and io.is_same_file(from, to) {
+// Standard input may be a file too, as in `carry - < FILE`.
+fn read_source(source: Path?, out: Path?) -> List<u8> {
+  if source is some(from) {
+    if out is some(to) and io.is_same_file(from, to) { fail WouldOverwriteScene {} }
+    return io.reader(from).read_all()
+  }
+
+  file = io.open_stdin() else return io.read_stdin()
+  if out is some(to) and io.stat(to) is some(target) and target.is_same_file(file.stat()) {
     fail WouldOverwriteScene {}
   }
 
-  scene = script.parse(io.reader_or_stdin(source).read_all().utf8_lossy())
+  file.read_all()
+}
+
+fn run(options: Options) {
+  out = options.out?.path()
+  scene = script.parse(read_source(options.scene.path(), out).utf8_lossy())
   output = render(scene, options)
   io.save_or_print(out, add => add(output))
 }
