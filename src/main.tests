@@ -142,3 +142,10 @@ test "the turtle example tells its story" with scenarios {
       """
   })
 }
+
+test "the waves start again when the scene does" with scenarios {
+  with_tool(() => {
+    picture = run_command("-", input: "length 4.5\nwater blue at 9").stdout
+    expect picture.count("dur=") == 1 and picture.contains("dur=\"4.5s\"")
+  })
+}
