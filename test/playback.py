@@ -6,8 +6,9 @@ import subprocess
 from bisect import bisect_right
 from xml.etree import ElementTree
 
-SCENE = """
-length 6
+LENGTH = 7  # This isn't a whole number of waves.
+SCENE = f"""
+length {LENGTH}
 cutout raft at 100 300
   deck 60 at -10
 cutout girl at 40 290
@@ -63,11 +64,12 @@ def is_leg(element):
 
 
 animation = draw()
-for tick in [*range(0, 600, 10), 69, 71, 99, 101, 319, 321]:
+for tick in [*range(0, LENGTH * 100, 10), 69, 71, 99, 101, 319, 321]:
     time = tick / 100
     for moving, still in zip(animation, draw("--at", str(time)), strict=True):
         tolerance = 0.51 if is_leg(still) else 0.06
         for attribute in {"transform", "d"} & set(still.attrib):
-            played, expected = shown(moving, attribute, time), numbers(still.get(attribute))
-            for a, b in zip(played, expected, strict=True):
-                assert abs(a - b) <= tolerance, (time, still.attrib, played)
+            for showing in range(3):
+                played = shown(moving, attribute, time + showing * LENGTH)
+                for a, b in zip(played, numbers(still.get(attribute)), strict=True):
+                    assert abs(a - b) <= tolerance, (time, showing, still.attrib, played)
