@@ -1,7 +1,7 @@
 // A recording of the stage. A still picture is a film with one frame.
 import ./figure { Figure }
 import ./geometry { mirrored, point }
-import ./physics { wave_length, wave_period, wave_shift }
+import ./physics { wave_shift }
 import ./scene { Cutout, Scene }
 import ./stage { Stage, play, stage_at }
 import ./ticks { Tick }
@@ -15,7 +15,7 @@ const facing_tolerance = 0.001
 
 pub data Film {
   reels: List<Reel>,  // There's one for each of the scene's cutouts.
-  waves: Track,  // This is how far the water has slid. It's one wave long, and repeats by itself.
+  waves: Track,       // This is how far the water has slid.
 }
 
 pub data Reel {
@@ -35,8 +35,6 @@ const sag = 0.45
 pub fn Film.of_scene(scene: Scene) -> Film {
   var film = Film.blank(scene)
   play(scene, stage => film.record(stage))
-  film.waves.record(0, [0.0])
-  film.waves.record(wave_period, [wave_length])
   film
 }
 
@@ -44,7 +42,6 @@ pub fn Film.of_scene(scene: Scene) -> Film {
 pub fn Film.of_moment(scene: Scene, time: Tick) -> Film? {
   var film = Film.blank(scene)
   film.record(try stage_at(scene, time))
-  film.waves.record(time, [wave_shift(time)])
   film
 }
 
@@ -53,6 +50,7 @@ fn Film.blank(scene: Scene) -> Film {
 }
 
 fn Film.record(edit self, stage: Stage) {
+  @waves.record(stage.now, [wave_shift(stage.now)])
   for thing, edit reel in @reels {
     reel.record(stage.now, stage.cutouts[thing], stage.figures[thing])
   }

@@ -20,7 +20,7 @@ const sinker_lift = 0.5
 
 pub const wave_height = 2.5
 pub const wave_length = 120.0
-pub const wave_period: Tick = 300
+const wave_period: Tick = 300
 
 // Moves a thing on by the tick that ends now.
 pub fn drift(world: World, cutout: Cutout, now: Tick, edit pose: Pose, edit speed: Speed) {
@@ -49,7 +49,7 @@ fn stand_upright(edit speed: Speed, angle: F64) {
   speed.spin -= righting * tilt(angle) * tick_seconds
 }
 
-pub fn wave_shift(now: Tick) -> F64 { wave_length * F64(now % wave_period) / F64(wave_period) }
+pub fn wave_shift(now: Tick) -> F64 { wave_length * F64(now) / F64(wave_period) }
 
 fn surface(water: Water, x: F64, now: Tick) -> F64 {
   phase = (x - wave_shift(now)) / wave_length

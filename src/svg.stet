@@ -3,7 +3,7 @@ import markup
 import ./animation { curve, transformed }
 import ./film { ArmReel, Film, Reel }
 import ./geometry { Point, decimal }
-import ./physics { wave_height, wave_length }
+import ./physics { wave_height, wave_length, wave_shift }
 import ./scene { Arm, Cutout, Leg, Outline, Scene, Shape, Water }
 import ./track { Track }
 
@@ -12,9 +12,7 @@ pub fn draw(scene: Scene, film: Film) -> Text {
   var layers = List<Html>()
   for thing, cutout in scene.cutouts { layers.push(draw_cutout(cutout, film.reels[thing])) }
 
-  if scene.world.water is some(water) {
-    layers.insert(water.layer, draw_water(water, scene.world.size, film))
-  }
+  if scene.world.water is some(water) { layers.insert(water.layer, draw_water(water, scene, film)) }
 
   (width, height) = (scene.world.size.x, scene.world.size.y)
   picture: Html = """
@@ -58,17 +56,18 @@ fn draw_arm(arm: Arm, reel: ArmReel) -> Html {
     """
 }
 
-// The water is one wave wider than the stage, so that it can slide by that much.
-fn draw_water(water: Water, size: Point, film: Film) -> Html {
-  half = wave_length / 2.0
-  var outline = "M{-wave_length},{water.level} q{half / 2.0},{2.0 * wave_height} {half},0"
-  var x = -half
+// The water starts off stage, by as many whole waves as will slide in before the scene ends.
+fn draw_water(water: Water, scene: Scene, film: Film) -> Html {
+  (size, half) = (scene.world.size, wave_length / 2.0)
+  left = -wave_length * (wave_shift(scene.end()) / wave_length).ceil()
+  var outline = "M{left},{water.level} q{half / 2.0},{2.0 * wave_height} {half},0"
+  var x = left + half
   while x < size.x {
     outline += " t{half},0"
     x += half
   }
 
-  outline += " V{size.y} H{-wave_length} Z"
+  outline += " V{size.y} H{left} Z"
   transformed(:translate, film.waves, """
     <path d="{outline}" fill="{water.color}" opacity="0.4"/>
     """)
