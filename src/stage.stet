@@ -219,8 +219,8 @@ fn Stage.perform(edit self, cue: Cue) {
   // already on the item's grip, so the item has no gap to close in the next tick either.
   claim if succeeds and cue.action is :hand_over(item, taker) | :pick_up(item, taker) {
     @carriers.holds == (old @carriers.holds).with_item_at(item, hold_in(taker))
-      and (old self).way_into(taker, item).length() <= 2.0 * slack
-      and (old self).distance_to(taker, item) <= (old self).reach_of(taker) + slack
+      and (old self).way_into(taker, item).length() <= 2.0 * hair
+      and (old self).distance_to(taker, item) <= (old self).reach_of(taker) + hair
   }
 
   // A released thing starts off with the speed that it had over the last tick.
@@ -233,7 +233,7 @@ fn Stage.perform(edit self, cue: Cue) {
   claim if cue.action is :hand_over(item, taker)
       and (old self).hand_of(cue.subject, item) is some(giver) {
     distance = ((old self).shoulder_of(taker) - (old self).shoulder_of(giver)).length()
-    if distance > (old self).reach_of(giver) + (old self).reach_of(taker) + slack {
+    if distance > (old self).reach_of(giver) + (old self).reach_of(taker) + hair {
       fails Reason.beyond_reach(reported, _) and reported == distance
     }
   }
@@ -246,7 +246,7 @@ fn Stage.perform(edit self, cue: Cue) {
         ((old self).shoulder_of(taker) - (old self).shoulder_of(giver)).length(),
       )
       and identical(reach, (old self).reach_of(giver) + (old self).reach_of(taker))
-      and not distance <= reach + slack
+      and not distance <= reach + hair
   }
 
   claim if fails Reason.would_carry_itself { would_close_ring(old @carriers, cue) }

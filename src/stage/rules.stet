@@ -1,6 +1,9 @@
 // The terms that the stage's claims are written in.
 part of stage
 
+// What the claims allow for rounding. It isn't the code's `slack`, so widening that breaks them.
+const hair = 0.000001
+
 // Who carries what after a cue.
 spec fn holds_after(holds: [Hold?], cue: Cue) -> [Hold?] {
   match cue.action {
