@@ -9,6 +9,11 @@
   that comes too soon after its pick-up is refused though the arms could meet, even with both at 0.
 - How quick may a step on or off a deck be before it counts as a jump? 0.2 s, for now, however short
   the step is. A move changes no carrier, so it may be as quick as the author likes.
+- Should a swing interrupt a hand that's coming back from an event? It doesn't, for now. It moves
+  the hand's resting place, and the hand takes 0.6 s to get back there. So a throw that soon after a
+  pick-up is weaker than its swing, and a hand that's on its way to an event ignores a swing.
+- Should a dropped thing obey `turns to`? The turn is only added to its tumbling, for now, and the
+  ground or the water stands it upright again. After a move of its own, it turns as told.
 
 ## Rules that must always hold
 1. Nothing jumps position when its carrier changes.
