@@ -1,19 +1,9 @@
 # Notes
 
 ## Open questions
-- Does a handover beyond reach refuse the whole scene, or only that event? The whole scene, for now:
-  later events count on it, so skipping it would tell a story that the author didn't write.
-- Does a rider go down with a turtle that dives? She does, for now. Only an event changes a carrier,
-  so the author says when she falls off.
-- How fast may a hand hurry before it counts as a jump? Its reach in 0.2 s, for now. So a handover
-  that comes too soon after its pick-up is refused though the arms could meet, even with both at 0.
-- How quick may a step on or off a deck be before it counts as a jump? 0.2 s, for now, however short
-  the step is. A move changes no carrier, so it may be as quick as the author likes.
 - Should a swing interrupt a hand that's coming back from an event? It doesn't, for now. It moves
   the hand's resting place, and the hand takes 0.6 s to get back there. So a throw that soon after a
   pick-up is weaker than its swing, and a hand that's on its way to an event ignores a swing.
-- Should a dropped thing obey `turns to`? The turn is only added to its tumbling, for now, and the
-  ground or the water stands it upright again. After a move of its own, it turns as told.
 
 ## Rules that must always hold
 1. Nothing jumps position when its carrier changes.
@@ -26,6 +16,8 @@
 8. A hand holds one thing.
 
 ## Other rules
+- One refused event refuses the whole scene.
+- A rider goes down with a carrier that dives.
 - Cues with the same time happen in the order written.
 - A new move, turn or swing takes over from the one in progress. A change of carrier ends the
   thing's own move and turn.
@@ -33,7 +25,10 @@
   in mid-air, and a move takes over from a fall.
 - Released things meet the ground and the water, and pass through other cutouts and their decks.
   One that's released inside the ground rests there.
+- The ground or the water stands a dropped thing upright, even after `turns to`, which is only added
+  to its tumbling. After a move of its own, it turns as told.
 - A floater lies at least a five-thousandth of `gravity` deep, which is 0.12 by default.
+- A step on or off a deck takes at least 0.2 s, however short it is. A move may be quicker.
 - A rider may walk past the end of a deck, and is still carried. It doesn't flip when its carrier
   turns around.
 - A held thing can turn about its grip, step away or fall off, but a move of its own is refused.
@@ -41,7 +36,8 @@
   or is put on a deck blends into the new speed, and comes upright.
 - A hand that's freed late hurries to its next event, which is refused if it can't get there. It
   needs 0.2 s to go the length of its reach, and half as long for a quarter of that. For its first
-  event it sets out before the first frame, if it has to.
+  event it sets out before the first frame, if it has to. A swing is the author's own, so it may be
+  quicker.
 - A pick-up, a step, a swing or a putting-down beyond reach is refused like a handover. Exactly at
   full reach is allowed, give or take a millionth of a unit. A putting-down is measured to the part
   of the deck that's easiest to reach.

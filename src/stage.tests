@@ -84,6 +84,18 @@ test "riders move and turn with their carrier, and walk along its axes" {
   expect at(500, text).place("girl") == "250 110" and at(500, text).angle("girl") == "0"
 }
 
+test "a rider goes down with a carrier that dives" {
+  text = ferry + "water blue at 110\nat 0 girl boards turtle\nat 1 turtle moves by 0 200"
+  expect at(300, text.replace("at 40 80", "at 40 80\nfloats 5")).place("girl") == "80 280"
+}
+
+test "the ground or the water stands a dropped thing upright, even after a turn" {
+  below = each("ground 0 100 at 100", "water blue at 100")
+  text = ferry + "{below}\nlength 9\nat 1 bird falls off\nat 2 bird turns to 90"
+  expect at(230, text).figure("bird").pose.angle > 20.0
+  expect at(900, text).figure("bird").pose.angle.abs() < 0.01
+}
+
 test "stepping on or off a moving deck changes a rider's speed gradually" {
   text = ferry + """
     at 0 turtle glides by -500 0 in 5
@@ -166,6 +178,11 @@ test "a thing that's let go in mid-swing is thrown, and can be caught" {
 
   // It leaves 10 50 at 60 a second, so it tops out 18 higher.
   expect at(210, text).place("apple") == "10 32" and at(400, text).place("apple") == "-10 70"
+}
+
+test "a swing may be quicker than a hurrying hand" {
+  text = picnic + "at 1 girl swings right to 10 -110 in 0.01"
+  expect [100, 101].map(time => rounded(at(time, text).palm_of(right_hand))) == ["10 70", "10 -10"]
 }
 
 test "what hands can't do is refused" {
