@@ -507,3 +507,16 @@ test "a circle of handovers is late only if its last is hard on the heels of its
     expect reason is :beyond_reach(_, _) or (is_hurried and reason is :hand_late)
   }
 }
+
+const scoop = """
+  cutout girl at 100 400
+    arm right tan 3 from 10 -60 to 25 -40 reach 50
+  cutout ball at 130 370
+  at 1 girl picks up ball
+
+  """
+
+test "a throw straight after a pick-up has the whole speed of its swing" {
+  text = scoop + "at 1 girl swings right to 40 -95 in 0.2\nat 1.1 girl lets go of ball"
+  expect at(110, text).speed_of(1).velocity.length().round() == 492.0
+}
