@@ -1,9 +1,7 @@
 # Notes
 
 ## Open questions
-- Should a swing interrupt a hand that's coming back from an event? It doesn't, for now. It moves
-  the hand's resting place, and the hand takes 0.6 s to get back there. So a throw that soon after a
-  pick-up is weaker than its swing, and a hand that's on its way to an event ignores a swing.
+None.
 
 ## Rules that must always hold
 1. Nothing jumps position when its carrier changes.
@@ -14,6 +12,8 @@
 6. A released thing starts off with the speed that it had.
 7. Only an event changes a carrier, and only that of the thing that it's about.
 8. A hand holds one thing.
+9. Neither a hand nor what it holds jumps when a swing takes over, even while its owner is riding,
+   tilted or turning around.
 
 ## Other rules
 - One refused event refuses the whole scene.
@@ -21,6 +21,11 @@
 - Cues with the same time happen in the order written.
 - A new move, turn or swing takes over from the one in progress. A change of carrier ends the
   thing's own move and turn.
+- A swing takes over at once from a hand that's coming back from an event, even one at the same time
+  that's written earlier. It starts from where the hand is. If the owner is partway through turning
+  around just then, the swing's point flips with the owner, and its start doesn't.
+- A hand that's on its way to an event keeps going, and one that has to set out leaves its swing. It
+  then takes 0.6 s to come back to wherever the swing has got to.
 - Only released things feel gravity. A cutout stays where it's placed, moved or steps off to, even
   in mid-air, and a move takes over from a fall.
 - Released things meet the ground and the water, and pass through other cutouts and their decks.

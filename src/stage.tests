@@ -520,3 +520,54 @@ test "a throw straight after a pick-up has the whole speed of its swing" {
   text = scoop + "at 1 girl swings right to 40 -95 in 0.2\nat 1.1 girl lets go of ball"
   expect at(110, text).speed_of(1).velocity.length().round() == 492.0
 }
+
+test "a swing that has taken over flips with its owner, as any swing does" {
+  // The ball lies at the hand's resting place, so the two swings start from the same spot.
+  cues = "at 2 girl swings right to 40 -95 in 1\nat {each("2", "2.2")} girl turns around"
+  (time, text) = (each(210, 240, 280), scoop.replace("130 370", "125 360") + cues)
+  expect at(time, text.replace("at 1 girl", "at 2 girl")).place("ball")
+    == at(time, text).place("ball")
+}
+
+test "a swing takes over without a jump at any moment of a turn, even edge-on" {
+  start = each(100..=120)
+  text = scoop + """
+    at 1 girl turns around in 0.2
+    at {decimal(F64(start) / 100.0)} girl swings right to 40 -95 in 1
+    """
+  (before, after) = (at(start, text).figure("girl"), at(start + 1, text).figure("girl"))
+
+  // The turn itself moves a hand that's 20 to the side of its shoulder.
+  turn = 20.0 * (before.facing - after.facing)
+  expect (after.hands[0] - before.hands[0]).length() < 0.1 + (if start == 100 { turn } else { 0.0 })
+  expect at(start + 100, text).place("ball") == "60 305"
+}
+
+test "a hand that's on its way to an event keeps going, and comes back to the swing's point" {
+  event = each("", "at 2 girl puts ball on tray", "at 2 girl hands ball to boy")
+  due = if event.is_empty() { 100 } else { 200 }
+  plain = scoop + """
+    cutout tray at 140 360
+      deck 10 at 0
+    cutout boy at 180 350
+      arm left tan 3 from 0 0 to 0 0 reach 50
+    {event}
+
+    """
+  text = plain + "at {decimal(F64(due - 30) / 100.0)} girl swings right to 40 -95 in 0.2"
+  time = due - each(20, 10, 0)
+  expect at(time, text).palm_of(right_hand) == at(time, plain).palm_of(right_hand)
+  expect [50, 60].map(delay => rounded(at(due + delay, text).palm_of(right_hand)) == "140 305")
+    == [false, true]
+}
+
+test "a hand leaves a swing for an event, and comes back to where the swing has got to" {
+  text = scoop + """
+    cutout tray at 140 360
+      deck 10 at 0
+    at 1 girl swings right to 40 -95 in 4
+    at 2 girl puts ball on tray
+    """
+  expect [200, 300, 500].map(time => rounded(at(time, text).palm_of(right_hand)))
+    == ["135 360", "135 337.5", "140 305"]
+}

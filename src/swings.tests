@@ -152,6 +152,7 @@ fn check_swings(text: Str) {
     :swing(hand, to) = cue.action else continue
     arm = scene.cutouts[hand.owner].arms[hand.arm]
     last = last_tick_of(number, parts_of(hand, scene.cues), scene)
+    if last < cue.span.start { continue }
     check_swing(cue, hand, to - arm.shoulder, arm.reach, frames[..last + 1])
   }
 }

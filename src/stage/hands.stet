@@ -25,15 +25,33 @@ table kind_of(errand: Errand) -> ErrandKind {
   :setting_down(_, _, _) => :setting_down
 }
 
-// The movement of a hand's resting place, measured from the shoulder as the cutout is drawn.
-type Swing { span: Span, from: Point, to: Point }
+// The movement of a hand's resting place, measured from the shoulder.
+type Swing { span: Span, from: Place, to: Point }
 
-fn Swing.at(self, now: Tick) -> Point { @from.mix(@to, ease(@span.progress(now))) }
+// A point as the cutout is drawn, and a shift to the right that isn't mirrored with it.
+type Place { drawn: Point, aside: F64 = 0.0 }
+
+fn Swing.at(self, now: Tick) -> Place {
+  eased = ease(@span.progress(now))
+  Place { drawn: @from.drawn.mix(@to, eased), aside: @from.aside * (1.0 - eased) }
+}
+
+fn Place.offset(self, facing: F64) -> Point { mirrored(@drawn, facing) + point(@aside, 0.0) }
+
+// A cutout is narrower while it turns around, so the point of its drawing that's under a hand may
+// be far beyond reach, or not exist. The hand's way across is then left unmirrored.
+fn Place.of_hand(offset: Point, facing: F64) -> Place {
+  drawn = mirrored(offset, if facing.abs() < 1.0 - slack { 0.0 } else { facing })
+  Place { drawn, aside: offset.x - drawn.x * facing }
+}
 
 fn HandMotion.new(arm: Arm) -> HandMotion {
   (span, from) = (Span { start: 0, end: 0 }, arm.rest)
-  HandMotion { errand: :resting, span, from, rest: Swing { span, from, to: from } }
+  rest = Swing { span, from: Place { drawn: from }, to: from }
+  HandMotion { errand: :resting, span, from, rest }
 }
+
+fn HandMotion.is_coming_back(self, now: Tick) -> Bool { @errand is :resting and now < @span.end }
 
 fn hold_in(hand: Hand) -> Hold { Hold { carrier: hand.owner, hand: hand.arm } }
 
@@ -157,7 +175,7 @@ fn Stage.move_hands(edit self, kind: ErrandKind) -> Bool {
 fn Stage.goal_of(self, hand: Hand, errand: Errand) -> Point {
   owner = @motions[hand.owner]
   match errand {
-    :resting => mirrored(owner.hands[hand.arm].rest.at(@now), owner.facing.at(@now))
+    :resting => owner.hands[hand.arm].rest.at(@now).offset(owner.facing.at(@now))
     :fetching(item) => @stretch_toward(hand, @grip_of(item))
     :offering(taker) => @stretch_toward(hand, @meeting_place(hand, taker))
     :setting_down(item, carrier, deck) => @stretch_toward(hand, @setting_place(item, carrier, deck))
@@ -209,9 +227,17 @@ fn Stage.let_go(edit self, owner: Size, item: Size) {
   @release(item)
 }
 
+// A swing takes over from a hand that's coming back. One that's on its way to an event keeps going.
 fn Stage.swing(edit self, hand: Hand, to: Point, span: Span) {
   offset = to - @cutouts[hand.owner].arms[hand.arm].shoulder
   check_reach(offset.length(), @reach_of(hand))
-  edit rest = @motions[hand.owner].hands[hand.arm].rest
-  rest = Swing { span, from: rest.at(@now), to: offset }
+  figure = @figures[hand.owner]
+  edit motion = @motions[hand.owner].hands[hand.arm]
+  var from = motion.rest.at(@now)
+  if motion.is_coming_back(@now) {
+    from = Place.of_hand(figure.hands[hand.arm], figure.facing)
+    motion.span.end = @now
+  }
+
+  motion.rest = Swing { span, from, to: offset }
 }
