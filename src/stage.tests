@@ -571,3 +571,8 @@ test "a hand leaves a swing for an event, and comes back to where the swing has 
   expect [200, 300, 500].map(time => rounded(at(time, text).palm_of(right_hand)))
     == ["135 360", "135 337.5", "140 305"]
 }
+
+test "a hand follows through after it lets go" {
+  text = scoop + "at 2 girl swings right to 40 -95 in 0.2\nat 2.1 girl lets go of ball"
+  expect rounded(at(each(220, 250), text).palm_of(right_hand)) == "140 305"
+}
