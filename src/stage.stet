@@ -261,6 +261,16 @@ fn Stage.perform(edit self, cue: Cue) {
       == ((old @carriers).carries(cue.subject, item) and is_in_hand((old @carriers.holds)[item]))
   }
 
+  // A hand in mid-swing is left just as it was by any cue that doesn't need it, even by one that
+  // takes away what it holds.
+  claim every owner in 0..@motions.size {
+    every arm, motion in (old @motions)[owner].hands {
+      if is_mid_swing(motion, @now) and not (old self).needs(cue, Hand { owner, arm }) {
+        identical(@motions[owner].hands[arm], motion)
+      }
+    }
+  }
+
   match cue.action {
     :move(gait, goal) => @start_move(cue, gait, goal)
     :turn_to(angle) => @turn_to(cue, angle)

@@ -102,14 +102,15 @@ fn parts_of(hand: Hand, cues: [Cue]) -> List<Part> {
 }
 
 // The last tick in which the swing with this number has its hand. If the hand is already on its
-// way to an event, that's before the swing starts.
+// way to an event, that's before the swing starts. Losing its load only counts once it's over.
 fn last_tick_of(swing: Size, parts: [Part], scene: Scene) -> Tick {
   var last = scene.end(), free_since = -1
   for number, part in parts {
     time = scene.cues[number].span.start
     if number > swing {
       match part {
-        :swings | :loses => last = min(last, time)
+        :swings => last = min(last, time)
+        :loses => if time >= scene.cues[swing].span.end { last = min(last, time) }
         :is_wanted => last = min(last, max(time - notice, free_since))
         :nothing => {}
       }

@@ -67,6 +67,21 @@ spec fn is_fetching(motions: [Motion], hold: Hold?) -> Bool {
     and motions[held.carrier].hands[arm].errand is :fetching(_)
 }
 
+// The hand has no errand, is back from its last one, and has a swing that isn't over.
+spec fn is_mid_swing(motion: HandMotion, now: Tick) -> Bool {
+  motion.errand is :resting and motion.span.end <= now < motion.rest.span.end
+}
+
+// Whether the cue swings this hand, or has it take or give a thing.
+spec fn Stage.needs(self, cue: Cue, hand: Hand) -> Bool {
+  match cue.action {
+    :swing(used, _) | :pick_up(_, used) => used == hand
+    :hand_over(item, taker) => taker == hand or @carriers.holds[item] == hold_in(hand)
+    :put_on(item, _) => @carriers.holds[item] == hold_in(hand)
+    else => false
+  }
+}
+
 // A carried thing has kept its place and its angle as its carrier sees them, apart from its own
 // move and turn. If it's held, it has then been shifted by the way from its grip to the hand.
 spec fn Stage.follows_carrier(self, thing: Int) -> Bool {
