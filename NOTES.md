@@ -14,6 +14,8 @@ None.
 8. A hand holds one thing.
 9. Neither a hand nor what it holds jumps when a swing takes over, even while its owner is riding,
    tilted or turning around.
+10. Unless its hand is wanted for an event, or a later swing takes over, a swing ends at its point on
+    time, whatever the hand did before.
 
 ## Other rules
 - One refused event refuses the whole scene.
@@ -25,7 +27,11 @@ None.
   that's written earlier. It starts from where the hand is. If the owner is partway through turning
   around just then, the swing's point flips with the owner, and its start doesn't.
 - A hand that's on its way to an event keeps going, and one that has to set out leaves its swing. It
-  then takes 0.6 s to come back to wherever the swing has got to.
+  then takes 0.6 s to come back to wherever the swing has got to. Once it's back, it's
+  in the swing again.
+- A hand in mid-swing goes on with it if what it holds is let go, falls off, steps away or is picked
+  out of it. A handover or a putting-down makes it leave the swing, even with no way to go. A
+  hand that loses a thing while it's still coming back starts its 0.6 s again.
 - Only released things feel gravity. A cutout stays where it's placed, moved or steps off to, even
   in mid-air, and a move takes over from a fall.
 - Released things meet the ground and the water, and pass through other cutouts and their decks.

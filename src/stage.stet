@@ -292,7 +292,7 @@ fn Stage.change_carrier(edit self, thing: Size, hold: Hold?) {
   proved require if is_in_hand(hold) { not @carriers.holds.has(hold) }
   proved require not is_fetching(@motions, hold)
 
-  if @hand_holding(thing) is some(hand) { @send_back(hand) }
+  if @hand_holding(thing) is some(hand) and not @is_swinging(hand) { @send_back(hand) }
   @carriers.set(thing, hold) catch _ { fail Reason.would_carry_itself }
   @motions[thing].course = :still
   @motions[thing].turn = Tween.constant(0.0)

@@ -576,3 +576,34 @@ test "a hand follows through after it lets go" {
   text = scoop + "at 2 girl swings right to 40 -95 in 0.2\nat 2.1 girl lets go of ball"
   expect rounded(at(each(220, 250), text).palm_of(right_hand)) == "140 305"
 }
+
+// The boy can reach the ball all through the girl's swing, and the ball can step to the tray.
+const snatch = scoop + """
+  stride 90
+  cutout boy at 180 350
+    arm left tan 3 from 0 0 to 0 0 reach 80
+  cutout tray at 130 370
+    deck 10 at 0
+
+  """
+
+test "however a hand loses a thing in mid-swing, it goes on as if it still held it" {
+  loss = each(
+    "girl lets go of ball",
+    "ball falls off",
+    "ball steps off to 130 370",
+    "ball boards tray",
+    "boy picks up ball",
+  )
+  start = each("1", "1.1", "2")
+  held = snatch + "at {start} girl swings right to 40 -95 in 1.2\nat 2.1 girl turns around\n"
+  time = each(215, 220, 250, 320)
+  expect at(time, held + "at 2.1 {loss}").figure("girl") == at(time, held).figure("girl")
+}
+
+test "giving a thing away comes before a swing, even if the hand has no way to go" {
+  giving = each("puts ball on tray", "hands ball to boy")
+  text = snatch + "at 1 girl swings right to 40 -95 in 0.2\nat 1 girl {giving}"
+  expect [130, 160].map(time => rounded(at(time, text).palm_of(right_hand)))
+    == ["135 337.5", "140 305"]
+}

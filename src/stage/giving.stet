@@ -71,6 +71,7 @@ fn Stage.hand_over(edit self, owner: Size, item: Size, taker: Hand) {
   gap = @shoulder_of(taker) - @shoulder_of(giver)
   check_reach(gap.length(), @reach_of(giver) + @reach_of(taker))
   if @is_full(taker) { fail Reason.hand_full }
+  @send_back(giver)
   @grasp(taker, item)
 }
 
@@ -99,6 +100,7 @@ fn Stage.put_on(edit self, owner: Size, item: Size, carrier: Size) {
   has_had_time = motion.errand is :setting_down(_, _, _) and motion.span.end <= @now
   if not (has_had_time or (landing - base).length() <= slack) { fail Reason.hand_late }
 
+  @send_back(hand)
   @change_carrier(item, Hold { carrier })
   @settle(item, landing, Span { start: @now, end: @now + quickest_hop })
 }

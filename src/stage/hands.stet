@@ -106,6 +106,11 @@ fn Stage.is_idle(self, hand: Hand) -> Bool {
   @motions[hand.owner].hands[hand.arm].errand is :resting
 }
 
+fn Stage.is_swinging(self, hand: Hand) -> Bool {
+  motion = @motions[hand.owner].hands[hand.arm]
+  @is_idle(hand) and not motion.is_coming_back(@now) and @now < motion.rest.span.end
+}
+
 fn Stage.fetch(edit self, hand: Hand, item: Size, due: Tick) {
   if @is_idle(hand) and not @is_full(hand) { @send(hand, :fetching(item), due) }
 }
