@@ -149,3 +149,87 @@ test "the waves start again when the scene does" with scenarios {
     expect picture.count("dur=") == 1 and picture.contains("dur=\"4.5s\"")
   })
 }
+
+const scoop = """
+  length 4
+  cutout girl at 100 400
+    arm right tan 3 from 10 -60 to 25 -40 reach 50
+  cutout ball at 130 370
+    circle blue 0 0 5
+  at 1 girl picks up ball
+
+  """
+
+// It can only take a thing that's within 1 of it, so it shows where the thing has got to.
+fn bird_at(place: Str) -> Text {
+  "cutout bird at {place}\narm claw tan 1 from 0 0 to 0 0 reach 1\n"
+}
+
+test "a swing brings a thing to its place on time, before or after a pick-up" with scenarios {
+  (place, swing, time) = each(
+    ("140 305", "at 1.2 girl swings right to 40 -95 in 0.2", "1.4"),
+    ("134 336", "at 1.2 girl swings right to 40 -95 in 0.4", "1.4"),
+    ("140 305", "at 0.7 girl swings right to 40 -95 in 0.2", "1.6"),
+  )
+  text = scoop + bird_at(place) + "{swing}\nat {time} bird picks up ball"
+  with_tool(() => {
+    expect run_command("- --who", input: text) == CommandResult {
+      stdout: "1 s: ball is held by girl (right)\n{time} s: ball is held by bird (claw)\n",
+    }
+  })
+}
+
+test "a thing that's scooped up and tossed flies as far as any throw" with scenarios {
+  text = scoop + bird_at("172 170") + """
+    at 1 girl swings right to 40 -95 in 0.2
+    at 1.1 girl lets go of ball
+    at 1.6 bird picks up ball
+    """
+  with_tool(() => {
+    expect run_command("- --who", input: text).stdout == """
+      1 s: ball is held by girl (right)
+      1.1 s: ball is on its own
+      1.6 s: ball is held by bird (claw)
+
+      """
+  })
+}
+
+test "a hand can swing a thing as soon as it's handed it" with scenarios {
+  text = scoop + bird_at("160 305") + """
+    cutout boy at 200 400
+      arm left tan 3 from -10 -60 to -25 -40 reach 50
+    at 2 girl hands ball to boy
+    at 2 boy swings left to -40 -95 in 0.2
+    at 2.2 bird picks up ball
+    """
+  with_tool(() => {
+    expect run_command("- --who", input: text).stdout == """
+      1 s: ball is held by girl (right)
+      2 s: ball is held by boy (left)
+      2.2 s: ball is held by bird (claw)
+
+      """
+  })
+}
+
+test "a picture shows the follow-through of a throw" with scenarios {
+  text = scoop + "at 2 girl swings right to 45 -80 in 0.2\nat 2.1 girl lets go of ball"
+  with_tool(() => {
+    picture = run_command("- --at 2.2", input: text).stdout
+    expect picture.contains(`<path d="M10,-60Q27.5,-65.64,45,-80">`)
+    expect picture.contains(`<g transform="translate(45,-80)">`)
+    expect picture.contains(`<title>ball</title><g transform="translate(149.95,313.1)">`)
+  })
+}
+
+test "a swing beyond reach is refused, even as it would take over" with scenarios {
+  with_tool(() => {
+    expect run_command("- --who", input: scoop + "at 1 girl swings right to 70 -60 in 0.2")
+      == CommandResult {
+        exit_code: 1,
+        stderr: "carry: line 7: at 1 s, 'girl swings right to 70 -60 in 0.2' is refused: "
+          + "the distance is 60, and the reach is only 50\n",
+      }
+  })
+}
