@@ -26,9 +26,9 @@ None.
 - A swing takes over at once from a hand that's coming back from an event, even one at the same time
   that's written earlier. It starts from where the hand is. If the owner is partway through turning
   around just then, the swing's point flips with the owner, and its start doesn't.
-- A hand that's on its way to an event keeps going, and one that has to set out leaves its swing. It
-  then takes 0.6 s to come back to wherever the swing has got to. Once it's back, it's
-  in the swing again.
+- A hand that's on its way to an event keeps going, and one that has to set out leaves its swing.
+  After the event it takes 0.6 s to come back to wherever the swing has got to, and is then in the
+  swing again.
 - A hand in mid-swing goes on with it if what it holds is let go, falls off, steps away or is picked
   out of it. A handover or a putting-down makes it leave the swing, even with no way to go. A
   hand that loses a thing while it's still coming back starts its 0.6 s again.
