@@ -1,26 +1,31 @@
 # Notes
 
 ## Open questions
-None.
+- Should a solid deck that's level with the ground scoop up a thing that's already lying there? A tie
+  goes to the deck, but a thing passes through from the side. For now the thing met the ground first,
+  so it stays there until the deck rises.
 
 ## Rules that must always hold
-1. Nothing jumps position when its carrier changes.
+1. Nothing jumps position when its carrier changes, even by landing or falling off.
 2. Each thing has at most one carrier.
 3. Nothing ever carries itself, even indirectly.
 4. A handover beyond reach is refused, with its time and distance.
 5. What's carried goes wherever its carrier goes.
 6. A released thing starts off with the speed that it had.
-7. Only an event changes a carrier, and only that of the thing that it's about.
+7. Apart from landing on a solid deck and falling off one, only an event changes a carrier, and only
+   that of the thing that it's about.
 8. A hand holds one thing.
 9. Neither a hand nor what it holds jumps when a swing takes over, even while its owner is riding,
    tilted or turning around.
 10. Unless its hand is wanted for an event, or a later swing takes over, a swing ends at its point on
     time, whatever the hand did before.
+11. A released thing never passes down through a solid deck that it may land on, however fast either
+    is moving.
 
 ## Other rules
 - One refused event refuses the whole scene.
 - A rider goes down with a carrier that dives.
-- Cues with the same time happen in the order written.
+- At any one time, landings come first, then falls, and then the cues in the order written.
 - A new move, turn or swing takes over from the one in progress. A change of carrier ends the
   thing's own move and turn.
 - A swing takes over at once from a hand that's coming back from an event, even one at the same time
@@ -34,14 +39,25 @@ None.
   hand that loses a thing while it's still coming back starts its 0.6 s again.
 - Only released things feel gravity. A cutout stays where it's placed, moved or steps off to, even
   in mid-air, and a move takes over from a fall.
-- Released things meet the ground and the water, and pass through other cutouts and their decks.
-  One that's released inside the ground rests there.
+- Released things meet the ground, the water and solid decks, and pass through other cutouts and
+  decks. One that's released inside the ground rests there.
+- A thing that lands stops tumbling in that hundredth, and comes upright as the deck sees it.
+- If several things land in one hundredth, those that have or carry a solid deck go first, in the
+  order that they meet theirs. The rest are judged by where those decks end up.
+- "At least 1 above" a deck that a thing has fallen off is as the deck sees it, and counts beyond the
+  ends too. The thing may be carried meanwhile, and each deck that it has fallen off is remembered.
+  Falling out of a hand isn't falling off its owner's deck.
+- A solid deck that's too steep also sheds a rider who's still hopping aboard. A step or a
+  putting-down that's both too steep and too far is refused as too steep.
+- A deck's level, its ends, a tie and the height of 1 are judged give or take a millionth of a unit,
+  and 45 degrees give or take a millionth of a degree.
 - The ground or the water stands a dropped thing upright, even after `turns to`, which is only added
   to its tumbling. After a move of its own, it turns as told.
 - A floater lies at least a five-thousandth of `gravity` deep, which is 0.12 by default.
 - A step on or off a deck takes at least 0.2 s, however short it is. A move may be quicker.
-- A rider may walk past the end of a deck, and is still carried. It doesn't flip when its carrier
-  turns around.
+- A rider may walk past the end of a deck that isn't solid, and is still carried. So is one whose
+  hop onto a solid deck is cut short beyond its end, until it moves outward.
+- A rider doesn't flip when its carrier turns around.
 - A held thing can turn about its grip, step away or fall off, but a move of its own is refused.
 - A thing that's picked up keeps its tilt, and takes on its carrier's speed at once. One that steps
   or is put on a deck blends into the new speed, and comes upright.
