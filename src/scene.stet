@@ -68,7 +68,10 @@ pub data Leg { color: Color, width: F64, hip: Point, foot: Point }
 pub data Hand { owner: Size, arm: Size }
 
 // A level line that others can stand on. It's centered, so turning around doesn't move it.
-pub data Deck { width: F64, y: F64 }
+// Things land on a solid one, and fall off it.
+pub data Deck { width: F64, y: F64, is_solid: Bool }
+
+pub const steepest = 45.0  // A solid deck holds its riders up to this tilt.
 
 pub fn Cutout.is_scenery(self) -> Bool { @name.is_empty() }
 

@@ -99,7 +99,11 @@ fn Reader.read_cutout(edit self, edit words: Words) {
 // Returns false if the line is about something else.
 fn read_feature(edit cutout: Cutout, edit words: Words) -> Bool {
   if words.eat("deck") {
-    cutout.deck = Deck { width: words.length(), y: read_height(edit words) }
+    cutout.deck = Deck {
+      width: words.length(),
+      y: read_height(edit words),
+      is_solid: words.eat("solid"),
+    }
   } else if words.eat("arm") {
     read_arm(edit cutout, edit words)
   } else if words.eat("leg") {

@@ -80,3 +80,10 @@ test "a step that's squeezed into a frame is refused, since it would be a jump" 
   expect mistake_in(text + "0.01") == "4: a step takes at least 0.2 s, or it would be a jump"
   expect mistake_in(text + "0.2") == "no mistake"
 }
+
+test "a deck is solid only if it says so" {
+  text = "cutout a at 0 0\ndeck 40 at -5"
+  expect parse(text).cutouts[0].deck == Deck { width: 40.0, y: -5.0, is_solid: false }
+  expect parse(text + " solid").cutouts[0].deck == Deck { width: 40.0, y: -5.0, is_solid: true }
+  expect mistake_in(text + " firm") == "2: expected the end of the line, but found 'firm'"
+}

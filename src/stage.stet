@@ -1,5 +1,6 @@
 // Plays a scene, a tick at a time.
 import ./carriers { Carriers, Hold, is_in_hand }
+import ./decks { check_tilt }
 import ./figure { Figure }
 import ./geometry { Point, Pose, mirrored, origin, point, rotated, tilt }
 import ./physics

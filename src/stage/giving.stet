@@ -90,6 +90,7 @@ fn Stage.distance_to_deck(self, hand: Hand, item: Size, carrier: Size, deck: Dec
 fn Stage.put_on(edit self, owner: Size, item: Size, carrier: Size) {
   hand = @hand_of(owner, item) else fail Reason.not_held
   deck = @cutouts[carrier].deck else fail Reason.no_deck
+  check_tilt(deck, @figures[carrier].pose.angle)
   check_reach(@distance_to_deck(hand, item, carrier, deck), @reach_of(hand))
   if @carriers.moves_with(carrier, item) { fail Reason.would_carry_itself }
 

@@ -3,6 +3,7 @@ part of stage
 
 fn Stage.board(edit self, cue: Cue, carrier: Size) {
   deck = @cutouts[carrier].deck else fail Reason.no_deck
+  check_tilt(deck, @figures[carrier].pose.angle)
   @step(cue, @landing_on(carrier, deck, @figures[cue.subject].pose.position), Hold { carrier })
 }
 
