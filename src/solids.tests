@@ -1,12 +1,26 @@
 // Scenes with solid decks.
+import ./geometry { Pose, decimal }
 import ./roster { list_changes }
 import ./script
+import ./stage { stage_at }
+import ./ticks { Tick, in_seconds }
 
 // The lines that `--who` prints, or else the refusal.
 fn changes(text: Str) -> List<Text> {
   scene = script.parse(text)
   listing = list_changes(scene) catch refusal { return [refusal.message()] }
   listing.lines().map(line => copy line)
+}
+
+fn pose_of(name: Str, time: Tick, text: Str) -> Pose {
+  stage = stage_at(script.parse(text), time) else panic("the scene is over by then")
+  thing = stage.cutouts.find_where(cutout => cutout.name == name) else panic("no such cutout")
+  stage.figures[thing].pose
+}
+
+fn place_of(name: Str, time: Tick, text: Str) -> Text {
+  place = pose_of(name, time, text).position
+  "{decimal(place.x)} {decimal(place.y)}"
 }
 
 const yard = """
@@ -30,4 +44,145 @@ test "nothing steps or is put onto a solid deck that's too steep" {
 test "a solid deck can be boarded at exactly 45 degrees, or after a whole turn" {
   text = yard + "at 0 cart turns by {each(45, -45, 405, 360)} in 0.77\nat 2 girl boards cart"
   expect changes(text) == ["2 s: girl is aboard cart"]
+}
+
+// A cutout that a bird holds by its base, and lets go of at 1 s. Its parts can follow.
+fn dropped(name: Str, place: Str) -> Text {
+  """
+    cutout {name}_bird at {place}
+      arm claw tan 1 from 0 0 to 0 0 reach 1
+    cutout {name} at {place}
+    at 0 {name}_bird picks up {name}
+    at 1 {name}_bird lets go of {name}
+
+    """
+}
+
+fn solid(name: Str, place: Str, width: Int = 80) -> Text {
+  "cutout {name} at {place}\ndeck {width} at 0 solid\n"
+}
+
+fn landings(text: Str) -> List<Text> {
+  changes(text).filter(line => not line.contains("held by") and not line.ends_with("on its own"))
+}
+
+// Left to itself, the apple would be level with the cart's deck at 1.577 s.
+const orchard = dropped("apple", "100 200") + solid("cart", "120 300")
+
+test "a thrown thing stands where it met the deck, and goes with it" {
+  text = orchard + "at 0.99 apple_bird glides by 1 0 in 0.01\nat 2 cart moves by 200 0 in 1"
+  expect landings(text) == ["1.58 s: apple is aboard cart"]
+  expect [157, 158, 200, 300].map(time => place_of("apple", time, text))
+    == ["158 297.47", "158.73 300", "158.73 300", "358.73 300"]
+}
+
+test "a thing lands at the very end of a deck, and misses just beyond it" {
+  (x, count) = each(("60", 1), ("140", 1), ("59.999", 0), ("140.001", 0))
+  expect landings(dropped("apple", "100 200") + solid("cart", "{x} 300")).size == count
+}
+
+test "a thing that's exactly on a deck lands when it goes below it" {
+  (height, time) = each((200, "1.01"), (203, "1.11"), (275, "1.51"))
+  expect landings(dropped("apple", "100 200") + solid("cart", "100 {height}"))
+    == ["{time} s: apple is aboard cart"]
+}
+
+test "a thing that has landed comes upright on its deck in 0.2 s" {
+  text = orchard + "at 0 apple turns by 400\nat 0 cart turns to -20\nat 1.5 apple turns by 0"
+  expect landings(text) == ["1.6 s: apple is aboard cart"]
+  expect [160, 170, 180, 250].map(time => decimal(pose_of("apple", time, text).angle))
+    == ["400", "370", "340", "340"]
+}
+
+test "a deck catches a thing even if it sweeps past in a hundredth of a second" {
+  text = dropped("apple", "100 200")
+    + solid("bat", "-900 1200")
+    + "at 1 bat glides by 2000 -2000 in 0.01"
+  expect landings(text) == ["1.01 s: apple is aboard bat"]
+  expect place_of("apple", 101, text) == "1100.01 -800"
+}
+
+test "a thing passes through a deck from below, from the side, or while it's too steep" {
+  cue = each(
+    "at 0 cart moves to 120 100\nat 1.2 cart glides to 120 600 in 0.1",
+    "at 0 cart moves to 300 300\nat 1.58 cart glides to 120 300 in 0.01",
+    "at 0 cart turns to 46",
+    "at 0 cart turns to 180",
+  )
+  expect landings(orchard + cue).is_empty()
+}
+
+test "a thing that's carried, placed or making a move of its own never lands" {
+  cues = each(
+    "at 0 apple moves by 0 200",
+    "at 0 cart moves by 0 -200",
+    "at 0 bird picks up apple\nat 1 bird moves by 0 200",
+    "at 0 bird picks up apple\nat 1 bird lets go of apple\nat 1.2 apple moves by 0 200",
+  )
+  text = orchard.cut_text("at 0").0.replace("apple_bird", "bird") + solid("cart", "120 300")
+  expect landings(text + cues).is_empty()
+}
+
+test "a thing lands on the deck that it meets first, and the later one in a tie" {
+  // The cart's deck is at 300, and the apple goes from 297.47 to 300.92.
+  (height, deck) = each(("299", "tray"), ("300", "tray"), ("300.5", "cart"))
+  expect landings(orchard + solid("tray", "100 {height}")) == ["1.58 s: apple is aboard {deck}"]
+}
+
+test "rounding doesn't decide a tie" {
+  turns = each(0..20)
+  text = orchard
+    + "cutout tray at 100 300.1\ndeck 9 at -0.1 solid\n"
+    + "at 0 {each("cart", "tray")} turns by {360 * turns} in 0.37"
+  expect landings(text) == ["1.58 s: apple is aboard tray"]
+}
+
+test "a thing takes its load with it as it lands" {
+  text = orchard
+    + dropped("box", "100 200")
+    + "deck 9 at -10\ncutout cat at 100 190\n"
+    + "at 0 cat boards box"
+  expect place_of("cat", 158, text) == "100 290"
+}
+
+test "a tray that lands catches what's falling just above it, whichever is written first" {
+  (deck, start, end) = each((0, "199.5", "300"), (-10, "189.5", "290"))
+  tray = dropped("tray", "100 200") + "deck 9 at {deck} solid\n"
+  pea = dropped("pea", "100 {start}")
+  text = each(tray + pea, pea + tray) + solid("cart", "120 300")
+  expect landings(text).sorted() == ["1.58 s: pea is aboard tray", "1.58 s: tray is aboard cart"]
+  expect place_of("pea", 158, text) == "100 {end}"
+}
+
+test "of two things that would land on each other at once, only one does" {
+  text = dropped("cup", "100 200")
+    + "deck 80 at -10 solid\n"
+    + dropped("leaf", "100 210")
+    + "deck 80 at 10 solid\nflutters"
+  expect landings(text).size == 1
+}
+
+test "a hand still takes a thing that has landed, however lately" {
+  time = each(157, 158, 159, 200)
+  text = orchard
+    + "cutout cat at 120 290\narm paw tan 1 from 0 0 to 0 0 reach 30\n"
+    + "at {in_seconds(time)} cat picks up apple"
+  expect changes(text).last() == "{in_seconds(time)} s: apple is held by cat (paw)"
+}
+
+test "a handover at full stretch works just as the giver lands" {
+  text = dropped("cat", "100 200") + """
+      arm paw tan 1 from 0 0 to 0 0 reach 30
+    cutout fish at 100 200
+    cutout dog at 100 360
+      arm paw tan 1 from 0 0 to 0 0 reach 30
+    at 0 cat picks up fish
+    at 1.58 cat hands fish to dog
+
+    """
+  expect changes(text + solid("cart", "120 300")).last() == "1.58 s: fish is held by dog (paw)"
+}
+
+test "a move at the time of a landing is measured from the deck" {
+  expect place_of("apple", 300, orchard + "at 1.58 apple moves to 0 0") == "120 300"
 }

@@ -1,6 +1,6 @@
 // Plays a scene, a tick at a time.
 import ./carriers { Carriers, Hold, is_in_hand }
-import ./decks { check_tilt }
+import ./decks { Crossing, check_tilt, is_too_steep, on_deck }
 import ./figure { Figure }
 import ./geometry { Point, Pose, mirrored, origin, point, rotated, tilt }
 import ./physics
@@ -9,9 +9,9 @@ import ./scene { Arm, Cue, Cutout, Deck, Gait, Goal, Hand, Scene, World, is_in_o
 import ./ticks { Span, Tick, Tween, ease, tick_seconds }
 import ./travel { Speed, Travel, quickest_hop }
 
-part stage/giving, stage/hands, stage/riding, stage/rules
+part stage/giving, stage/hands, stage/landing, stage/riding, stage/rules
 
-// Each list has an item for each of the scene's cutouts.
+// Each list but `solids` has an item for each of the scene's cutouts.
 pub type Stage {
   world: World,
   pub readonly cutouts: List<Cutout>,
@@ -19,6 +19,7 @@ pub type Stage {
   pub readonly figures: List<Figure>,
   pub readonly carriers: Carriers,
   motions: List<Motion>,
+  solids: List<Size>,  // These are the cutouts with solid decks, in the order written.
 }
   claim @figures.size == @motions.size == @carriers.holds.size == @cutouts.size
   // A fetching hand is empty, so it can move last and leave nothing behind.
@@ -49,6 +50,7 @@ pub fn play(scene: Scene, watch: fn(Stage)) {
     spec before = stage.figures
     stage.prepare(scene.cues[next..])
     stage.advance(now)
+    if not stage.solids.is_empty() { stage.land_things() }
     while scene.cues.get(next) is some(cue) and cue.span.start == now {
       invariant stage.carriers.holds == holds_told(scene, next)
       invariant 0 <= next <= scene.cues.size
@@ -102,6 +104,11 @@ fn Stage.new(scene: Scene) -> Stage {
     hands: cutout.arms.map(arm => HandMotion(arm)),
   })
 
+  var solids = List<Size>()
+  for thing, cutout in scene.cutouts {
+    if cutout.deck is some(deck) and deck.is_solid { solids.push(thing) }
+  }
+
   Stage {
     world: scene.world,
     cutouts: scene.cutouts,
@@ -109,6 +116,7 @@ fn Stage.new(scene: Scene) -> Stage {
     figures,
     carriers: Carriers(figures.size),
     motions,
+    solids,
   }
 }
 

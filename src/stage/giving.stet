@@ -40,8 +40,6 @@ fn Stage.trails(self, thing: Size, leader: Size, receivers: Receivers) -> Bool {
   false
 }
 
-// A giver or a taker may itself be in a giving hand, so offers are made again until they settle.
-// `bring` lets no hands chase each other in a circle, so each round settles at least one more.
 fn Stage.move_giving_hands(edit self, carriers_first: [Size]) {
   proved require @carriers.is_carriers_first(carriers_first) and @all_follow_carriers()
   claim @all_follow_carriers()
@@ -50,6 +48,15 @@ fn Stage.move_giving_hands(edit self, carriers_first: [Size]) {
     _ = @move_hands(:setting_down)
     @carry_along(carriers_first)
   }
+
+  @move_offering_hands(carriers_first)
+}
+
+// A giver or a taker may itself be in a giving hand, so offers are made again until they settle.
+// `bring` lets no hands chase each other in a circle, so each round settles at least one more.
+fn Stage.move_offering_hands(edit self, carriers_first: [Size]) {
+  proved require @carriers.is_carriers_first(carriers_first) and @all_follow_carriers()
+  claim @all_follow_carriers()
 
   for _ in 0..@count_hands(:offering) {
     invariant @all_follow_carriers()

@@ -1,0 +1,80 @@
+// Released things land on solid decks.
+part of stage
+
+// A thing that has landed takes this long to come upright.
+const righting_time: Tick = 20
+
+type Landing { thing: Size, carrier: Size, crossing: Crossing }
+
+// A landing moves the thing back to where it met the deck, and its load with it. That can bring
+// another deck up through another thing, so this goes on until nothing is left to land.
+fn Stage.land_things(edit self) {
+  loop {
+    things = @next_to_land()
+    if things.is_empty() { return }
+    for thing in things {
+      if @landing_of(thing) is some(landing) { @land(landing) }
+    }
+  }
+}
+
+// Those that would move a solid deck go first, so that the rest are judged by where it ends up.
+fn Stage.next_to_land(self) -> List<Size> {
+  var landings = List<Landing>()
+  for thing in 0..@figures.size {
+    if @landing_of(thing) is some(landing) { landings.push(landing) }
+  }
+
+  things = landings.sorted_by(landing => landing.crossing.share).map(landing => landing.thing)
+  with_decks = things.filter(thing => @solids.any(solid => @carriers.moves_with(solid, thing)))
+  if with_decks.is_empty() { things } else { with_decks }
+}
+
+fn Stage.landing_of(self, thing: Size) -> Landing? {
+  if @motions[thing].course is not :loose(_) { return none }
+  @first_deck_met(thing, @figures[thing].pose.position)
+}
+
+// The thing goes in a straight line, from where it was a tick ago. A later cutout wins a tie.
+fn Stage.first_deck_met(self, thing: Size, place: Point) -> Landing? {
+  var first: Landing? = none
+  for carrier in @solids {
+    deck = @deck_of(carrier)
+    from = on_deck(deck, @motions[carrier].previous, @motions[thing].previous.position)
+    crossing = Crossing.of(deck, from, on_deck(deck, @figures[carrier].pose, place)) else continue
+    if not @may_land(thing, carrier) { continue }
+    if first is some(other) and not crossing.is_no_later_than(other.crossing.share) { continue }
+    first = Landing { thing, carrier, crossing }
+  }
+
+  first
+}
+
+fn Stage.deck_of(self, solid: Size) -> Deck {
+  @cutouts[solid].deck else panic("every one of the solids has a deck")
+}
+
+fn Stage.may_land(self, thing: Size, carrier: Size) -> Bool {
+  not is_too_steep(@deck_of(carrier), @figures[carrier].pose.angle)
+    and not @carriers.moves_with(carrier, thing)
+}
+
+// The thing spends this tick as a rider, on its way to where it met the deck. So it stays there if
+// the deck is moved again, by a hand or by a landing of its own.
+fn Stage.land(edit self, landing: Landing) {
+  Landing { thing, carrier, crossing } = landing
+  @change_carrier(thing, Hold { carrier }) catch _ { panic("nothing lands on what it carries") }
+
+  span = Span { start: @now - 1, end: @now }
+  @motions[thing].course = :traveling(Travel { span, gait: :glides, shift: crossing.way_down() })
+  @motions[thing].turn = Tween {
+    span: Span { start: @now, end: @now + righting_time },
+    from: tilt(@motions[thing].previous.angle - @motions[carrier].previous.angle),
+    to: 0.0,
+  }
+
+  order = @carriers.carriers_first()
+  @carry_along(order)
+  @move_offering_hands(order)
+  _ = @move_hands(:fetching)
+}
