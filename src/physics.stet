@@ -22,8 +22,19 @@ pub const wave_height = 2.5
 pub const wave_length = 120.0
 const wave_period: Tick = 300
 
-// Moves a thing on by the tick that ends now.
-pub fn drift(world: World, cutout: Cutout, now: Tick, edit pose: Pose, edit speed: Speed) {
+// What the ground did to a thing in a tick. Its aim is where it would have got to otherwise.
+pub type Contact = clear | hits(aim: Point) | lies
+
+pub fn Contact.next(self, from: Point, aim: Point, to: Point) -> Contact {
+  if aim == to { return :clear }
+  if self is not :clear and to.y == from.y { return :lies }
+
+  // Even if only rounding took it into the ground, it counts as below a deck that's level with it.
+  :hits(if aim.y > to.y { aim + point(0.0, 2.0 * slack) } else { aim })
+}
+
+// Moves a thing on by the tick that ends now, and returns its aim.
+pub fn drift(world: World, cutout: Cutout, now: Tick, edit pose: Pose, edit speed: Speed) -> Point {
   (from, velocity) = (pose.position, speed.velocity)
   speed.velocity.y += world.gravity * cutout.weight.pull * tick_seconds
   drag(edit speed, cutout.weight.air_drag, flow: world.wind)
@@ -36,7 +47,9 @@ pub fn drift(world: World, cutout: Cutout, now: Tick, edit pose: Pose, edit spee
   // The mean velocity over the tick makes a free fall an exact parabola.
   pose.position += (velocity + speed.velocity) / 2.0 * tick_seconds
   pose.angle += speed.spin * tick_seconds
+  aim = pose.position
   meet_ground(world, from, edit pose, edit speed)
+  aim
 }
 
 fn drag(edit speed: Speed, rate: F64, flow: F64) {
@@ -100,4 +113,25 @@ fn ground_under(world: World, x: F64) -> F64 {
   }
 
   top
+}
+
+// The share of a straight way that comes before the ground, be that a block's top or its side.
+pub fn share_before_ground(world: World, from: Point, to: Point) -> F64 {
+  var first = share_until(from.y, to.y, max(from.y, world.size.y)) else 1.0
+  for ground in world.grounds {
+    across = share_until(from.x, to.x, from.x.clamp(ground.left, ground.right)) else continue
+    down = share_until(from.y, to.y, max(from.y, ground.top)) else continue
+    share = max(across, down)
+    if ground.left - slack <= from.mix(to, share).x <= ground.right + slack {
+      first = min(first, share)
+    }
+  }
+
+  first
+}
+
+// Returns none if the goal isn't on the way.
+fn share_until(from: F64, to: F64, goal: F64) -> F64? {
+  if goal == from { return 0.0 }
+  if from < goal <= to or to <= goal < from { (goal - from) / (to - from) } else { none }
 }

@@ -5,7 +5,7 @@ fn after(ticks: Tick, text: Str, velocity: Point = point(0.0, 0.0), spin: F64 = 
   scene = script.parse(text)
   var pose = Pose { position: scene.cutouts[0].start }, speed = Speed { velocity, spin }
   for now in 1..=ticks {
-    drift(scene.world, scene.cutouts[0], now, edit pose, edit speed)
+    _ = drift(scene.world, scene.cutouts[0], now, edit pose, edit speed)
   }
 
   pose
@@ -57,7 +57,7 @@ fn bobbing(text: Str) -> F64 {
   var speed = Speed { velocity: point(0.0, 0.0), spin: 0.0 }
   for now in 1..=1000 + wave_period {
     before = pose.position.y
-    drift(scene.world, scene.cutouts[0], now, edit pose, edit speed)
+    _ = drift(scene.world, scene.cutouts[0], now, edit pose, edit speed)
     if now > 1000 { total += (pose.position.y - before).abs() }
   }
 

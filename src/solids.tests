@@ -186,3 +186,39 @@ test "a handover at full stretch works just as the giver lands" {
 test "a move at the time of a landing is measured from the deck" {
   expect place_of("apple", 300, orchard + "at 1.58 apple moves to 0 0") == "120 300"
 }
+
+test "a thing lands on a deck unless it meets the ground first" {
+  (top, count) = each(("300.5", 1), ("300", 1), ("299.999", 0))
+  gravity = each(600, 1_000_000)
+  floor = each("ground 0 960 at {top}", "stage 960 {top}")
+  expect landings(orchard + "gravity {gravity}\n{floor}").size == count
+}
+
+test "a deck beats the ground even if a thing gets to them at an exact hundredth" {
+  ticks = each(0..40)
+  height = decimal(200.0 + 0.03 * F64(ticks * ticks))
+  text = dropped("apple", "100 200") + solid("cart", "100 {height}") + "ground 0 960 at {height}"
+
+  // Rounding may take it into the ground a hundredth sooner than it would be below the deck.
+  expect landings(text).size == 1
+  expect [101, 102, 110].all(time => place_of("apple", time + ticks, text) == "100 {height}")
+}
+
+test "a fast thing lands on a deck that it meets before a wall, and not on one behind it" {
+  // It goes from 200 200 to 300 250, and is level with the deck at 260.
+  (wall, count) = each(("270 900 at 0", 1), ("250 251 at 0", 0), ("270 900 at 210", 1))
+  text = dropped("apple", "100 200")
+    + solid("cart", "260 230", width: 10)
+    + "gravity 1000000\nground {wall}\nat 0.99 apple_bird glides by 100 0 in 0.01"
+  expect landings(text).size == count
+}
+
+test "a deck that rises through the ground lifts what lies there" {
+  cue = "at 4 cart glides by 0 -100 in {each("0.01", "0.07", "1")}"
+  expect place_of("apple", 600, orchard + "ground 0 960 at 280\n{cue}") == "100 200"
+}
+
+test "a deck that slides along the ground passes what lies there" {
+  text = orchard + "ground 0 960 at 300\nat 0 cart moves to 300 300\nat 4 cart moves to 0 300"
+  expect landings(text).is_empty()
+}

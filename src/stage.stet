@@ -3,7 +3,7 @@ import ./carriers { Carriers, Hold, is_in_hand }
 import ./decks { Crossing, check_tilt, is_too_steep, on_deck }
 import ./figure { Figure }
 import ./geometry { Point, Pose, mirrored, origin, point, rotated, tilt }
-import ./physics
+import ./physics { Contact }
 import ./refusal { Reason, Refusal, check_reach, slack }
 import ./scene { Arm, Cue, Cutout, Deck, Gait, Goal, Hand, Scene, World, is_in_order }
 import ./ticks { Span, Tick, Tween, ease, tick_seconds }
@@ -29,6 +29,7 @@ pub type Stage {
 type Motion {
   previous: Pose,  // This is where it was a tick ago.
   course: Course = :still,
+  contact: Contact = :clear,
   turn: Tween = Tween.constant(0.0),
   facing: Tween = Tween.constant(1.0),
   hands: List<HandMotion>,
@@ -165,7 +166,8 @@ fn Stage.move_by_itself(edit self, thing: Size) {
   motion.previous = figure.pose
   if @carriers.holds[thing] is none {
     if edit motion.course is :loose(speed) {
-      physics.drift(@world, @cutouts[thing], @now, edit figure.pose, edit speed)
+      aim = physics.drift(@world, @cutouts[thing], @now, edit figure.pose, edit speed)
+      motion.contact = motion.contact.next(motion.previous.position, aim, figure.pose.position)
     }
 
     figure.pose = motion.stepped(figure.pose, 0.0, @now)
@@ -304,6 +306,7 @@ fn Stage.change_carrier(edit self, thing: Size, hold: Hold?) {
   if @hand_holding(thing) is some(hand) and not @is_swinging(hand) { @send_back(hand) }
   @carriers.set(thing, hold) catch _ { fail Reason.would_carry_itself }
   @motions[thing].course = :still
+  @motions[thing].contact = :clear
   @motions[thing].turn = Tween.constant(0.0)
 }
 

@@ -31,7 +31,14 @@ fn Stage.next_to_land(self) -> List<Size> {
 }
 
 fn Stage.landing_of(self, thing: Size) -> Landing? {
-  if @motions[thing].course is not :loose(_) { return none }
+  motion = @motions[thing]
+  if motion.course is not :loose(_) { return none }
+  if motion.contact is :hits(aim) and @first_deck_met(thing, aim) is some(landing) {
+    ground = physics.share_before_ground(@world, motion.previous.position, aim)
+    if landing.crossing.is_no_later_than(ground) { return landing }
+  }
+
+  // Even if the ground has stopped it, a deck may rise through it.
   @first_deck_met(thing, @figures[thing].pose.position)
 }
 
