@@ -3,6 +3,9 @@ import ./geometry { Point, Pose, point, tilt }
 import ./refusal { Reason, slack }
 import ./scene { Deck, steepest }
 
+// A thing that has fallen off a deck has to get this far above it before it can land there again.
+const clearance = 1.0
+
 // The angle is that of the deck's cutout, on the stage.
 pub fn is_too_steep(deck: Deck, angle: F64) -> Bool {
   deck.is_solid and tilt(angle).abs() > steepest + slack
@@ -18,6 +21,8 @@ pub fn on_deck(deck: Deck, pose: Pose, place: Point) -> Point {
 }
 
 fn is_below(place: Point) -> Bool { place.y > slack }
+
+pub fn is_well_above(place: Point) -> Bool { place.y <= slack - clearance }
 
 fn is_beyond_ends(deck: Deck, place: Point) -> Bool { place.x.abs() > deck.width / 2.0 + slack }
 

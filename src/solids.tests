@@ -222,3 +222,47 @@ test "a deck that slides along the ground passes what lies there" {
   text = orchard + "ground 0 960 at 300\nat 0 cart moves to 300 300\nat 4 cart moves to 0 300"
   expect landings(text).is_empty()
 }
+
+const kitchen = """
+  cutout pan at 100 400
+    deck 80 at 0 solid
+  cutout pancake at 100 400
+  at 0 pancake boards pan
+
+  """
+
+const back_on_pan = "pancake is aboard pan"
+
+test "a thing that falls off comes back only if it gets at least 1 above the deck" {
+  (height, count) = each(("0", 1), ("0.999", 1), ("1", 2), ("1.001", 2))
+  gravity = each(600, 1_000_000)
+  text = kitchen + "gravity {gravity}\nat 1 pancake moves by 0 -{height}\nat 2 pancake falls off"
+  expect landings(text).count(line => line.ends_with(back_on_pan)) == count
+}
+
+test "a thing remembers each deck that it has fallen off" {
+  text = kitchen + solid("lid", "100 400") + "at 1 pancake falls off\nat 2 pancake falls off"
+  expect landings(text) == ["0 s: {back_on_pan}", "1.01 s: pancake is aboard lid"]
+  expect place_of("pancake", 400, text) == "100 540"
+}
+
+test "a thing that's fallen off can be carried back above the deck" {
+  text = kitchen + """
+    cutout cook at 100 400
+      arm right tan 1 from 0 0 to 0 -3 reach 200
+    at 1 pancake falls off
+    at 2 cook picks up pancake
+    at 3 cook lets go of pancake
+    """
+  expect landings(text) == ["0 s: {back_on_pan}", "3.11 s: {back_on_pan}"]
+}
+
+test "a thing that falls out of a hand can land on its owner's deck" {
+  text = solid("pan", "100 400") + """
+      arm handle tan 1 from 0 0 to 0 0 reach 1
+    cutout pancake at 100 400
+    at 0 pan picks up pancake
+    at 1 pancake falls off
+    """
+  expect landings(text) == ["1.01 s: {back_on_pan}"]
+}

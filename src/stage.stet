@@ -1,6 +1,6 @@
 // Plays a scene, a tick at a time.
 import ./carriers { Carriers, Hold, is_in_hand }
-import ./decks { Crossing, check_tilt, is_too_steep, on_deck }
+import ./decks { Crossing, check_tilt, is_too_steep, is_well_above, on_deck }
 import ./figure { Figure }
 import ./geometry { Point, Pose, mirrored, origin, point, rotated, tilt }
 import ./physics { Contact }
@@ -9,7 +9,7 @@ import ./scene { Arm, Cue, Cutout, Deck, Gait, Goal, Hand, Scene, World, is_in_o
 import ./ticks { Span, Tick, Tween, ease, tick_seconds }
 import ./travel { Speed, Travel, quickest_hop }
 
-part stage/giving, stage/hands, stage/landing, stage/riding, stage/rules
+part stage/falling, stage/giving, stage/hands, stage/landing, stage/riding, stage/rules
 
 // Each list but `solids` has an item for each of the scene's cutouts.
 pub type Stage {
@@ -33,6 +33,7 @@ type Motion {
   turn: Tween = Tween.constant(0.0),
   facing: Tween = Tween.constant(1.0),
   hands: List<HandMotion>,
+  fallen_from: List<Size> = [],  // It has yet to get well above these solid decks.
 }
 
 type Course = still | traveling(Travel) | loose(Speed)
@@ -51,7 +52,11 @@ pub fn play(scene: Scene, watch: fn(Stage)) {
     spec before = stage.figures
     stage.prepare(scene.cues[next..])
     stage.advance(now)
-    if not stage.solids.is_empty() { stage.land_things() }
+    if not stage.solids.is_empty() {
+      stage.forget_falls()
+      stage.land_things()
+    }
+
     while scene.cues.get(next) is some(cue) and cue.span.start == now {
       invariant stage.carriers.holds == holds_told(scene, next)
       invariant 0 <= next <= scene.cues.size
@@ -318,6 +323,7 @@ fn Stage.release(edit self, thing: Size) {
   }
 
   if @carriers.holds[thing] is none { fail Reason.not_carried }
+  if @solid_under(thing) is some(solid) { @motions[thing].fallen_from.push_unique(solid) }
   @change_carrier(thing, none)
   @motions[thing].course = :loose(@speed_of(thing))
 }

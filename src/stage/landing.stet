@@ -63,6 +63,7 @@ fn Stage.deck_of(self, solid: Size) -> Deck {
 
 fn Stage.may_land(self, thing: Size, carrier: Size) -> Bool {
   not is_too_steep(@deck_of(carrier), @figures[carrier].pose.angle)
+    and not @motions[thing].fallen_from.has(carrier)
     and not @carriers.moves_with(carrier, thing)
 }
 
