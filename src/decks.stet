@@ -24,7 +24,7 @@ fn is_below(place: Point) -> Bool { place.y > slack }
 
 pub fn is_well_above(place: Point) -> Bool { place.y <= slack - clearance }
 
-fn is_beyond_ends(deck: Deck, place: Point) -> Bool { place.x.abs() > deck.width / 2.0 + slack }
+pub fn is_beyond_ends(deck: Deck, place: Point) -> Bool { place.x.abs() > deck.width / 2.0 + slack }
 
 // A straight way down through a deck, measured from its middle. It meets the deck after this share
 // of the way.

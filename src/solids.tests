@@ -1,8 +1,10 @@
 // Scenes with solid decks.
+import ./figure { Figure }
 import ./geometry { Pose, decimal }
 import ./roster { list_changes }
+import ./scene { Gait }
 import ./script
-import ./stage { stage_at }
+import ./stage { play, stage_at }
 import ./ticks { Tick, in_seconds }
 
 // The lines that `--who` prints, or else the refusal.
@@ -266,3 +268,104 @@ test "a thing that falls out of a hand can land on its owner's deck" {
     """
   expect landings(text) == ["1.01 s: {back_on_pan}"]
 }
+
+const jetty = """
+  length 4
+  cutout plank at 100 300
+    deck 80 at 0 solid
+  cutout girl at 100 300
+    arm right tan 1 from 0 0 to 0 -20 reach 30
+  cutout doll at 100 300
+  at 0 girl boards plank
+  at 0 girl picks up doll
+
+  """
+
+// These come after the girl has boarded the plank and picked up her doll.
+fn later_changes(text: Str) -> List<Text> { changes(text)[2..] }
+
+test "a rider falls off in the first hundredth that she's beyond an end" {
+  (way, time) = each((100, "1.41"), (-100, "1.41"), (41, "1.98"), (1_000_000, "1.01"))
+  expect later_changes(jetty + "at 1 girl glides by {way} 0 in 1")
+    == ["{time} s: girl is on its own"]
+}
+
+test "any gait takes a rider to the very end, and any further takes her off" {
+  (x, count) = each(("40", 0), ("-40", 0), ("40.001", 1), ("-40.001", 1))
+  cues = "at 0 plank turns to 30\nat 1 girl {each(Gait.all).name} to {x} 0"
+  expect later_changes(jetty + cues).size == count
+}
+
+test "a hop onto a deck doesn't count as going beyond its end" {
+  // Her speed takes her past the end of the plank before the hop brings her back.
+  text = jetty.replace("at 0 girl boards plank", "at 0 girl glides by 400 0 in 1")
+    + "at 0.1 girl boards plank"
+  expect pose_of("girl", 20, text).position.x > 150.0
+  expect changes(text)[1..] == ["0.1 s: girl is aboard plank"]
+}
+
+test "a rider whose hop is cut short beyond an end falls only if she moves outward" {
+  (way, count) = each(("-5 0", 0), ("0 -9", 0), ("1 0", 1), ("-200 0", 1))
+  text = jetty.replace("girl at 100", "girl at 160").replace("doll at 100", "doll at 160")
+  expect later_changes(text + "at 0.1 girl moves by {way}").size == count
+}
+
+test "a deck sheds all its riders once it's over 45 degrees on the stage, whoever tilts it" {
+  text = jetty + """
+    cutout cat at 120 300
+    cutout raft at 100 300
+      deck 9 at 0
+    cutout giant at 100 300
+      arm right tan 1 from 0 0 to 0 0 reach 1
+    at 0 cat boards plank
+    at 0 giant picks up raft
+    at 0 plank boards raft
+    at 1 {each("plank", "raft", "giant")} turns to {each(90, -90)} in 1
+    """
+
+  // It's at exactly 45 degrees at 1.5 s.
+  expect changes(text)[5..] == ["1.51 s: girl is on its own", "1.51 s: cat is on its own"]
+}
+
+test "a deck that's level on the stage holds, however steep its own carrier is" {
+  text = jetty + """
+    cutout raft at 100 300
+      deck 9 at 0
+    at 0 plank boards raft
+    at 1 raft turns to 170
+    at 1 plank turns to -170
+    """
+  expect changes(text).size == 3
+}
+
+test "a deck that's too steep doesn't empty its owner's hands" {
+  text = jetty.replace("reach 30", "reach 30\ndeck 9 at 0 solid") + "at 1 girl turns to 90"
+  expect later_changes(text).is_empty()
+}
+
+fn frames_of(text: Str) -> List<List<Figure>> {
+  var frames = List<List<Figure>>()
+  play(script.parse(text), stage => frames.push(stage.figures))
+  frames
+}
+
+test "a fall is just as if it had been written" {
+  (cue, time) = each(("girl walks by 100 0 in 1", "1.44"), ("plank turns to 100 in 1", "1.47"))
+  text = jetty + "at 0 plank glides by 90 30 in 3\nat 1 {cue}\n"
+  expect frames_of(text) == frames_of(text.replace(" solid", "") + "at {time} girl falls off")
+}
+
+test "a thing that has just fallen can't step or fall off" {
+  cue = each("girl steps off to 140 300", "girl falls off")
+  text = jetty + "at 1 girl glides by 100 0 in 1\n"
+  expect later_changes(text + "at 1.4 {cue}") == ["1.4 s: girl is on its own"]
+  expect changes(text + "at 1.41 {cue}")
+    == ["at 1.41 s, '{cue}' is refused: it isn't being carried"]
+}
+
+test "a rider goes down with a solid deck that dives" {
+  text = jetty.replace("reach 30", "reach 30\nfloats 5") + "water blue at 310\n"
+  expect place_of("girl", 300, text + "at 1 plank moves by 0 200") == "100 500"
+}
+
+test "a landing doesn't lengthen a scene" { expect script.parse(orchard).end() == 300 }

@@ -1,6 +1,6 @@
 // Plays a scene, a tick at a time.
 import ./carriers { Carriers, Hold, is_in_hand }
-import ./decks { Crossing, check_tilt, is_too_steep, is_well_above, on_deck }
+import ./decks { Crossing, check_tilt, is_beyond_ends, is_too_steep, is_well_above, on_deck }
 import ./figure { Figure }
 import ./geometry { Point, Pose, mirrored, origin, point, rotated, tilt }
 import ./physics { Contact }
@@ -52,11 +52,7 @@ pub fn play(scene: Scene, watch: fn(Stage)) {
     spec before = stage.figures
     stage.prepare(scene.cues[next..])
     stage.advance(now)
-    if not stage.solids.is_empty() {
-      stage.forget_falls()
-      stage.land_things()
-    }
-
+    stage.meet_solids()
     while scene.cues.get(next) is some(cue) and cue.span.start == now {
       invariant stage.carriers.holds == holds_told(scene, next)
       invariant 0 <= next <= scene.cues.size
@@ -219,6 +215,14 @@ fn Stage.follow_carrier(edit self, thing: Size, hold: Hold) {
   if @hand_holding(thing) is some(hand) { @figures[thing].pose.position += @way_into(hand, thing) }
 }
 
+// Makes the changes of carrier that nobody wrote.
+fn Stage.meet_solids(edit self) {
+  if @solids.is_empty() { return }
+  @forget_falls()
+  @land_things()
+  @drop_riders()
+}
+
 fn Stage.perform(edit self, cue: Cue) {
   // Nothing jumps. A cue only decides how things will move in later ticks.
   claim identical(@figures, old @figures)
@@ -335,7 +339,7 @@ fn Stage.start_move(edit self, cue: Cue, gait: Gait, goal: Goal) {
     :by(amount) => amount
   }
 
-  @motions[cue.subject].course = :traveling(Travel { span: cue.span, gait, shift })
+  @motions[cue.subject].course = :traveling(Travel { span: cue.span, gait, shift, is_move: true })
 }
 
 // This goes the short way, since the author can't know how often a falling thing has tumbled.

@@ -28,6 +28,7 @@ pub data Travel {
   gait: Gait,
   shift: Point,
   launch: Point = origin,  // A velocity to start with. It bends the path, but doesn't move its end.
+  is_move: Bool = false,   // It was written as a move, and doesn't come from a change of carrier.
 }
 
 // How far it goes in the tick that ends now.

@@ -8,6 +8,27 @@ fn Stage.solid_under(self, thing: Size) -> Size? {
   if deck.is_solid and hold.hand is none { hold.carrier } else { none }
 }
 
+fn Stage.drop_riders(edit self) {
+  for thing in 0..@figures.size {
+    if not @must_fall(thing) { continue }
+    @release(thing) catch _ { panic("a rider can always fall off") }
+  }
+}
+
+fn Stage.must_fall(self, thing: Size) -> Bool {
+  solid = @solid_under(thing) else return false
+  (deck, pose) = (@deck_of(solid), @figures[solid].pose)
+  if is_too_steep(deck, pose.angle) { return true }
+
+  :traveling(travel) = @motions[thing].course else return false
+  if not travel.is_move or @now > travel.span.end { return false }
+
+  // Every gait keeps to one direction across, so the whole shift says which way this tick went.
+  place = on_deck(deck, pose, @figures[thing].pose.position)
+  outward = if place.x > 0.0 { travel.shift.x } else { -travel.shift.x }
+  is_beyond_ends(deck, place) and outward > slack
+}
+
 // This goes by the last frame, since a thing that's well above a deck may be below it a tick later.
 fn Stage.forget_falls(edit self) {
   for thing in 0..@motions.size {
