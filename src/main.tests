@@ -233,3 +233,209 @@ test "a swing beyond reach is refused, even as it would take over" with scenario
       }
   })
 }
+
+fn expect_who(text: Str, result: CommandResult) {
+  with_tool(() => { expect run_command("- --who", input: text) == result })
+}
+
+test "an apple lands on a cart, which takes it to a mouse" with scenarios {
+  text = """
+    cutout bird at 100 200
+      arm claw tan 1 from 0 0 to 0 0 reach 1
+    cutout apple at 100 200
+      circle red 0 -8 8
+    cutout branch at 100 250
+      deck 80 at 0
+    cutout cart at 120 320
+      deck 80 at -20 solid
+    cutout mouse at 300 300
+      arm paw tan 1 from 0 0 to 0 0 reach 1
+    at 0 bird picks up apple
+    at 1 bird lets go of apple
+    at 2 cart moves by 200 0 in 1
+    at 3.5 mouse picks up apple
+    """
+  stdout = """
+    0 s: apple is held by bird (claw)
+    1 s: apple is on its own
+    1.58 s: apple is aboard cart
+    3.5 s: apple is held by mouse (paw)
+
+    """
+  expect_who(text, CommandResult { stdout })
+}
+
+test "a very fast thing lands on the first deck in its way" with scenarios {
+  text = """
+    gravity 1000000
+    cutout bird at 100 100
+      arm claw tan 1 from 0 0 to 0 0 reach 1
+    cutout apple at 100 100
+      circle red 0 -8 8
+    cutout ledge at 150 170
+      deck 80 at 0 solid
+    cutout table at 100 250
+      deck 80 at 0 solid
+    cutout shelf at 100 200
+      deck 80 at 0 solid
+    cutout tray at 100 200
+      deck 40 at 0 solid
+    cutout stool at 100 280
+      deck 80 at 0 solid
+    cutout mouse at 100 200
+      arm paw tan 1 from 0 0 to 0 0 reach 1
+    at 0 bird picks up apple
+    at 1 bird lets go of apple
+    at 2 mouse picks up apple
+    """
+  stdout = """
+    0 s: apple is held by bird (claw)
+    1 s: apple is on its own
+    1.02 s: apple is aboard tray
+    2 s: apple is held by mouse (paw)
+
+    """
+  expect_who(text, CommandResult { stdout })
+}
+
+test "a turtle that surfaces lifts a floating basket" with scenarios {
+  text = """
+    water blue at 380
+    cutout bird at 300 380
+      arm claw tan 1 from 0 0 to 0 0 reach 1
+    cutout basket at 300 380
+      circle red 0 -8 8
+      floats 9
+    cutout turtle at 310 480
+      deck 44 at -38 solid
+    cutout bear at 500 356
+      arm paw tan 1 from 0 0 to 0 0 reach 1
+    at 0 bird picks up basket
+    at 1 bird lets go of basket
+    at 4 turtle glides to 310 394 in 0.4
+    at 5 turtle moves by 200 0 in 1
+    at 6.5 bear picks up basket
+    """
+  stdout = """
+    0 s: basket is held by bird (claw)
+    1 s: basket is on its own
+    4.24 s: basket is aboard turtle
+    6.5 s: basket is held by bear (paw)
+
+    """
+  expect_who(text, CommandResult { stdout })
+}
+
+test "a girl walks off a plank, and lands in a boat" with scenarios {
+  text = """
+    cutout plank at 100 320
+      deck 81 at -20 solid
+    cutout boat at 200 420
+      deck 100 at -20 solid
+    cutout girl at 100 300
+      circle red 0 -8 8
+    cutout bear at 198.7 400
+      arm paw tan 1 from 0 0 to 0 0 reach 1
+    at 0 girl boards plank
+    at 1 girl glides by 100 0 in 1
+    at 3 bear picks up girl
+    """
+  stdout = """
+    0 s: girl is aboard plank
+    1.41 s: girl is on its own
+    1.99 s: girl is aboard boat
+    3 s: girl is held by bear (paw)
+
+    """
+  expect_who(text, CommandResult { stdout })
+}
+
+test "a basket spills its apple into a bowl" with scenarios {
+  text = """
+    cutout basket at 100 300
+      deck 20 at -14 solid
+    cutout bowl at 120 400
+      deck 100 at 0 solid
+    cutout apple at 100 286
+      circle red 0 -8 8
+    at 0 apple boards basket
+    at 1 basket turns to 100 in 1
+    """
+  stdout = """
+    0 s: apple is aboard basket
+    1.47 s: apple is on its own
+    2.04 s: apple is aboard bowl
+
+    """
+  expect_who(text, CommandResult { stdout })
+}
+
+test "a tossed pancake comes back to its pan, and a dropped one doesn't" with scenarios {
+  text = """
+    cutout pan at 100 400
+      deck 120 at 0 solid
+    cutout shelf at 150 319
+      deck 40 at 0 solid
+    cutout plate at 60 469
+      deck 60 at 0 solid
+    cutout pancake at 60 400
+      circle red 0 -8 8
+    cutout pea at 150 400
+      circle red 0 -8 8
+    at 0 pancake boards pan
+    at 0 pea boards pan
+    at 1 pan glides by 0 -31 in 0.1
+    at 1.1 pancake falls off
+    at 1.1 pea falls off
+    at 3 pancake falls off
+    """
+  stdout = """
+    0 s: pancake is aboard pan
+    0 s: pea is aboard pan
+    1.1 s: pancake is on its own
+    1.1 s: pea is on its own
+    1.94 s: pea is aboard shelf
+    2.14 s: pancake is aboard pan
+    3 s: pancake is on its own
+    3.58 s: pancake is aboard plate
+
+    """
+  expect_who(text, CommandResult { stdout })
+}
+
+test "a girl doesn't land on the tray that she holds" with scenarios {
+  text = """
+    ground 0 960 at 400
+    cutout stone at 100 400
+      deck 20 at 0
+    cutout girl at 100 400
+      arm right tan 3 from 0 -20 to 0 20 reach 60
+    cutout tray at 100 420
+      deck 60 at 0 solid
+    at 0 girl boards stone
+    at 0 girl picks up tray
+    at 1 girl falls off
+    at 2 girl swings right to 0 -50
+    """
+  stdout = """
+    0 s: girl is aboard stone
+    0 s: tray is held by girl (right)
+    1 s: girl is on its own
+
+    """
+  expect_who(text, CommandResult { stdout })
+}
+
+test "a cart that's too steep can't be boarded" with scenarios {
+  text = """
+    cutout cart at 120 400
+      deck 80 at -20 solid
+    cutout girl at 100 400
+      circle red 0 -8 8
+    at 0 cart turns to 60
+    at 2 girl boards cart
+    """
+  stderr = "carry: line 6: at 2 s, 'girl boards cart' is refused: "
+    + "the deck is too steep: its tilt is 60 degrees, and the most is 45\n"
+  expect_who(text, CommandResult { exit_code: 1, stderr })
+}
