@@ -298,10 +298,13 @@ test "any gait takes a rider to the very end, and any further takes her off" {
 
 test "a hop onto a deck doesn't count as going beyond its end" {
   // Her speed takes her past the end of the plank before the hop brings her back.
-  text = jetty.replace("at 0 girl boards plank", "at 0 girl glides by 400 0 in 1")
-    + "at 0.1 girl boards plank"
-  expect pose_of("girl", 20, text).position.x > 150.0
-  expect changes(text)[1..] == ["0.1 s: girl is aboard plank"]
+  (plank, end) = each((100, 140.0), (200, 240.0))
+  text = jetty
+      .replace("plank at 100", "plank at {plank}")
+      .replace("at 0 girl boards plank", "at 0 girl glides by 4000 0 in 1")
+    + "at 0.01 girl boards plank"
+  expect pose_of("girl", 11, text).position.x > end + 10.0
+  expect changes(text)[1..] == ["0.01 s: girl is aboard plank"]
 }
 
 test "a rider whose hop is cut short beyond an end falls only if she moves outward" {
