@@ -22,6 +22,10 @@ pub type Stage {
   solids: List<Size>,  // These are the cutouts with solid decks, in the order written.
 }
   claim @figures.size == @motions.size == @carriers.holds.size == @cutouts.size
+  claim every solid in @solids { solid < @cutouts.size and is_solid(@cutouts[solid]) }
+  claim every thing, cutout in @cutouts {
+    if is_solid(cutout) { @solids.has(thing) }
+  }
   // A fetching hand is empty, so it can move last and leave nothing behind.
   claim every thing in 0..@carriers.holds.size { not is_fetching(@motions, @carriers.holds[thing]) }
 
@@ -43,21 +47,26 @@ type Course = still | traveling(Travel) | loose(Speed)
 pub fn play(scene: Scene, watch: fn(Stage)) {
   var stage = Stage(scene), next = 0
   for now in 0..=scene.end() {
-    invariant stage.carriers.holds == holds_told(scene, next)
+    invariant identical(stage.cutouts, scene.cutouts)
+    invariant if has_no_solids(scene.cutouts) { stage.carriers.holds == holds_told(scene, next) }
     invariant 0 <= next <= scene.cues.size
     invariant if is_in_order(scene.cues) {
       every i, cue in scene.cues { (i < next) == (cue.span.start < now) }
     }
 
-    spec before = stage.figures
+    spec before = stage
+    spec first = next
     stage.prepare(scene.cues[next..])
     stage.advance(now)
     stage.meet_solids()
+    spec met = stage.carriers.holds
     while scene.cues.get(next) is some(cue) and cue.span.start == now {
-      invariant stage.carriers.holds == holds_told(scene, next)
-      invariant 0 <= next <= scene.cues.size
-      invariant stage.now == now
-      invariant stage.remembers(before)
+      invariant identical(stage.cutouts, scene.cutouts)
+      invariant if has_no_solids(scene.cutouts) { stage.carriers.holds == holds_told(scene, next) }
+      invariant stage.carriers.holds == holds_since(met, scene.cues, first, next)
+      invariant first <= next <= scene.cues.size
+      invariant stage.now == now and stage.has_no_steep_riders()
+      invariant stage.remembers(before.figures)
       invariant if is_in_order(scene.cues) {
         every i, each in scene.cues {
           if i < next { each.span.start <= now } else { each.span.start >= now }
@@ -72,19 +81,39 @@ pub fn play(scene: Scene, watch: fn(Stage)) {
       next += 1
     }
 
-    show(scene, stage, proof_only(before), watch)
+    show(scene, stage, proof_only(before), proof_only(met), watch)
   }
 }
 
-// What's proved of every tick that's drawn or listed.
-fn show(scene: Scene, stage: Stage, before: ProofOnly<List<Figure>>, watch: fn(Stage)) {
+// What's proved of every tick that's drawn or listed. It's given the stage of a tick ago, and the
+// holds between this tick's falls and its cues.
+fn show(
+  scene: Scene,
+  stage: Stage,
+  before: ProofOnly<Stage>,
+  met: ProofOnly<List<Hold?>>,
+  watch: fn(Stage),
+) {
   // Speeds are measured from the frame that really came before.
-  proved require stage.remembers(before)
+  proved require stage.remembers(before.figures)
 
-  // The carriers are just what the cues so far have made them.
-  proved require if is_in_order(scene.cues) {
+  // With no solid deck, the carriers are just what the cues so far have made them.
+  proved require if is_in_order(scene.cues) and has_no_solids(scene.cutouts) {
     stage.carriers.holds == holds_told(scene, scene.cues.count(cue => cue.span.start <= stage.now))
   }
+
+  // In any scene, they're just what landings, falls and then this tick's cues have made them.
+  proved require before.only_lands_or_falls(met)
+  proved require if is_in_order(scene.cues) {
+    stage.carriers.holds == holds_since(
+      met,
+      scene.cues,
+      scene.cues.count(cue => cue.span.start < stage.now),
+      scene.cues.count(cue => cue.span.start <= stage.now),
+    )
+  }
+
+  proved require stage.has_no_steep_riders()
 
   watch(stage)
 }
@@ -137,11 +166,12 @@ fn Stage.speed_of(self, thing: Size) -> Speed {
 // that it gives to, and a fetching hand last.
 fn Stage.advance(edit self, now: Tick) {
   claim identical(@carriers, old @carriers)
-  claim @remembers(old @figures)
+  claim @remembers(old @figures) and @has_same_released(old self)
   claim @all_follow_carriers()
 
   @now = now
   for thing in 0..@figures.size {
+    invariant @has_same_released(old self)
     invariant every done in 0..thing {
       identical(@motions[done].previous, (old @figures)[done].pose)
     }
@@ -217,6 +247,11 @@ fn Stage.follow_carrier(edit self, thing: Size, hold: Hold) {
 
 // Makes the changes of carrier that nobody wrote.
 fn Stage.meet_solids(edit self) {
+  proved require @all_follow_carriers()
+  claim @all_follow_carriers() and @has_same_past(old self)
+  claim (old self).only_lands_or_falls(@carriers.holds) and @has_no_steep_riders()
+  claim if has_no_solids(@cutouts) { identical(self, old self) }
+
   if @solids.is_empty() { return }
   @forget_falls()
   @land_things()
@@ -267,6 +302,12 @@ fn Stage.perform(edit self, cue: Cue) {
       )
       and identical(reach, (old self).reach_of(giver) + (old self).reach_of(taker))
       and not distance <= reach + hair
+  }
+
+  // Nothing gets onto a deck that's too steep, and nothing else is refused as too steep.
+  claim if succeeds and cue.action is :board(carrier) | :put_on(_, carrier) { not @sheds(carrier) }
+  claim if fails Reason.too_steep(_) {
+    cue.action is :board(carrier) | :put_on(_, carrier) and @sheds(carrier)
   }
 
   claim if fails Reason.would_carry_itself { would_close_ring(old @carriers, cue) }

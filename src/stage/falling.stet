@@ -9,7 +9,22 @@ fn Stage.solid_under(self, thing: Size) -> Size? {
 }
 
 fn Stage.drop_riders(edit self) {
+  // Landings come first.
+  proved require every thing in 0..@figures.size { @has_missed_no_deck(thing) }
+
+  claim identical(@figures, old @figures) and @has_same_past(old self)
+  claim if (old self).all_follow_carriers() { @all_follow_carriers() }
+  claim every thing in 0..@figures.size { @has_dealt_with(thing, old self) }
+
   for thing in 0..@figures.size {
+    invariant identical(@figures, old @figures) and @has_same_past(old self)
+    invariant if (old self).all_follow_carriers() { @all_follow_carriers() }
+    invariant every done in 0..thing { @has_dealt_with(done, old self) }
+    invariant every later in thing..@figures.size {
+      @carriers.holds[later] == (old @carriers.holds)[later]
+        and identical(@motions[later], (old @motions)[later])
+    }
+
     if not @must_fall(thing) { continue }
     @release(thing) catch _ { panic("a rider can always fall off") }
   }

@@ -78,10 +78,13 @@ fn Stage.grip_of(self, item: Size) -> Point { @figures[item].to_stage(@cutouts[i
 // Sends hands toward the cues that are coming up. A hand that's busy starts as soon as it's free.
 fn Stage.prepare(edit self, upcoming: [Cue]) {
   claim identical(@carriers, old @carriers) and identical(@figures, old @figures)
+  claim @has_same_released(old self)
 
   var passed = Set<Size>()  // An item is only brought toward its next change of carrier.
   var receivers = Receivers()
   for cue in upcoming {
+    invariant @has_same_released(old self)
+
     due = cue.span.start
     if due - @now > reaching_time { break }
     match cue.action {

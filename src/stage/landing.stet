@@ -9,10 +9,20 @@ type Landing { thing: Size, carrier: Size, crossing: Crossing }
 // A landing moves the thing back to where it met the deck, and its load with it. That can bring
 // another deck up through another thing, so this goes on until nothing is left to land.
 fn Stage.land_things(edit self) {
+  proved require @all_follow_carriers()
+  claim @all_follow_carriers() and @has_same_past(old self) and @has_only_landed(old self)
+
+  // Nothing that's still released has gone down through a deck that it may land on.
+  claim every thing in 0..@figures.size { @has_missed_no_deck(thing) }
+
   loop {
+    invariant @all_follow_carriers() and @has_same_past(old self) and @has_only_landed(old self)
+
     things = @next_to_land()
     if things.is_empty() { return }
     for thing in things {
+      invariant @all_follow_carriers() and @has_same_past(old self) and @has_only_landed(old self)
+
       if @landing_of(thing) is some(landing) { @land(landing) }
     }
   }
@@ -20,8 +30,16 @@ fn Stage.land_things(edit self) {
 
 // Those that would move a solid deck go first, so that the rest are judged by where it ends up.
 fn Stage.next_to_land(self) -> List<Size> {
+  claim if result.is_empty() {
+    every thing in 0..@figures.size { @has_missed_no_deck(thing) }
+  }
+
   var landings = List<Landing>()
   for thing in 0..@figures.size {
+    invariant if landings.is_empty() {
+      every done in 0..thing { @has_missed_no_deck(done) }
+    }
+
     if @landing_of(thing) is some(landing) { landings.push(landing) }
   }
 
@@ -31,8 +49,14 @@ fn Stage.next_to_land(self) -> List<Size> {
 }
 
 fn Stage.landing_of(self, thing: Size) -> Landing? {
+  claim if result is some(landing) {
+    landing.thing == thing and @is_released(thing) and @is_open_to(thing, landing.carrier)
+  }
+
+  claim if result is none { @has_missed_no_deck(thing) }
+
   motion = @motions[thing]
-  if motion.course is not :loose(_) { return none }
+  if @carriers.holds[thing] is not none or motion.course is not :loose(_) { return none }
   if motion.contact is :hits(aim) and @first_deck_met(thing, aim) is some(landing) {
     ground = physics.share_before_ground(@world, motion.previous.position, aim)
     if landing.crossing.is_no_later_than(ground) { return landing }
@@ -44,8 +68,26 @@ fn Stage.landing_of(self, thing: Size) -> Landing? {
 
 // The thing goes in a straight line, from where it was a tick ago. A later cutout wins a tie.
 fn Stage.first_deck_met(self, thing: Size, place: Point) -> Landing? {
+  claim if result is some(landing) {
+    landing.thing == thing and @is_open_to(thing, landing.carrier)
+  }
+
+  claim if result is none {
+    every solid in @solids {
+      not (@is_open_to(thing, solid) and @goes_through(thing, place, solid))
+    }
+  }
+
   var first: Landing? = none
-  for carrier in @solids {
+  for at, carrier in @solids {
+    invariant if first is none {
+      every solid in @solids[..at] {
+        not (@is_open_to(thing, solid) and @goes_through(thing, place, solid))
+      }
+    }
+
+    invariant if first is some(found) { found.thing == thing and @is_open_to(thing, found.carrier) }
+
     deck = @deck_of(carrier)
     from = on_deck(deck, @motions[carrier].previous, @motions[thing].previous.position)
     crossing = Crossing.of(deck, from, on_deck(deck, @figures[carrier].pose, place)) else continue
@@ -70,6 +112,10 @@ fn Stage.may_land(self, thing: Size, carrier: Size) -> Bool {
 // The thing spends this tick as a rider, on its way to where it met the deck. So it stays there if
 // the deck is moved again, by a hand or by a landing of its own.
 fn Stage.land(edit self, landing: Landing) {
+  proved require @is_released(landing.thing) and @is_open_to(landing.thing, landing.carrier)
+  claim @all_follow_carriers() and @has_same_past(old self) and @has_only_landed(old self)
+  claim @carriers.holds[landing.thing] == Hold { carrier: landing.carrier }
+
   Landing { thing, carrier, crossing } = landing
   @change_carrier(thing, Hold { carrier }) catch _ { panic("nothing lands on what it carries") }
 

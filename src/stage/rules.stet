@@ -29,6 +29,15 @@ spec fn holds_told(scene: Scene, count: Int) -> [Hold?] {
   holds_after(holds_told(scene, count - 1), cue)
 }
 
+// The same, from these holds and for the cues from `first` up to `end`.
+spec fn holds_since(holds: [Hold?], cues: [Cue], first: Int, end: Int) -> [Hold?] {
+  decreases end
+
+  if end <= first { return holds }
+  cue = cues.get(end - 1) else return holds
+  holds_after(holds_since(holds, cues, first, end - 1), cue)
+}
+
 spec fn would_close_ring(carriers: Carriers, cue: Cue) -> Bool {
   match cue.action {
     :board(carrier) => carriers.rests_on(carrier, cue.subject)
@@ -107,4 +116,106 @@ spec fn Stage.follows_carrier(self, thing: Int) -> Bool {
 
 spec fn Stage.all_follow_carriers(self) -> Bool {
   every thing in 0..@figures.size { @follows_carrier(thing) }
+}
+
+spec fn is_solid(cutout: Cutout) -> Bool { cutout.deck is some(deck) and deck.is_solid }
+
+spec fn has_no_solids(cutouts: [Cutout]) -> Bool {
+  every cutout in cutouts { not is_solid(cutout) }
+}
+
+spec fn Stage.is_on_solid(self, hold: Hold?) -> Bool {
+  hold is some(held)
+    and held.hand is none
+    and @cutouts.get(held.carrier) is some(cutout)
+    and is_solid(cutout)
+}
+
+spec fn Stage.is_released(self, thing: Int) -> Bool {
+  @carriers.holds.get(thing) is some(none) and @motions[thing].course is :loose(_)
+}
+
+spec fn Stage.has_same_released(self, other: Stage) -> Bool {
+  every thing in 0..@motions.size { @is_released(thing) == other.is_released(thing) }
+}
+
+// Whether the only changes are that released things are on solid decks, and riders are off them.
+spec fn Stage.only_lands_or_falls(self, holds: [Hold?]) -> Bool {
+  holds.size == @carriers.holds.size and every thing, hold in @carriers.holds {
+    holds[thing] == hold
+      or (@is_released(thing) and @is_on_solid(holds[thing]))
+      or (@is_on_solid(hold) and holds[thing] is none)
+  }
+}
+
+// Whether the cutout has a solid deck, and is tilted by over 45 degrees.
+spec fn Stage.sheds(self, carrier: Int) -> Bool {
+  @cutouts.get(carrier) is some(cutout)
+    and is_solid(cutout)
+    and tilt(@figures[carrier].pose.angle).abs() > 45.0 + hair
+}
+
+spec fn Stage.has_no_steep_riders(self) -> Bool {
+  every hold in @carriers.holds {
+    not (hold is some(held) and held.hand is none and @sheds(held.carrier))
+  }
+}
+
+spec fn Stage.has_same_past(self, other: Stage) -> Bool {
+  @motions.size == other.motions.size and every thing, motion in @motions {
+    identical(motion.previous, other.motions[thing].previous)
+  }
+}
+
+spec fn Stage.has_only_landed(self, before: Stage) -> Bool {
+  @carriers.holds.size == before.carriers.holds.size
+    and every thing, hold in before.carriers.holds {
+      if @carriers.holds[thing] == hold {
+        @is_released(thing) == before.is_released(thing)
+      } else {
+        before.is_released(thing) and @is_on_solid(@carriers.holds[thing])
+      }
+    }
+}
+
+// Whether the carrier has a deck that the thing may land on.
+spec fn Stage.is_open_to(self, thing: Size, carrier: Size) -> Bool {
+  thing < @cutouts.size
+    and carrier < @cutouts.size
+    and is_solid(@cutouts[carrier])
+    and not @sheds(carrier)
+    and not @motions[thing].fallen_from.has(carrier)
+    and not @carriers.rests_on(carrier, thing)
+}
+
+// Whether the straight line from where the thing was to this place goes down through the deck.
+spec fn Stage.goes_through(self, thing: Size, place: Point, carrier: Size) -> Bool {
+  deck = @cutouts[carrier].deck else return false
+  from = on_deck(deck, @motions[carrier].previous, @motions[thing].previous.position)
+  to = on_deck(deck, @figures[carrier].pose, place)
+  share = if from.y < 0.0 { from.y / (from.y - to.y) } else { 0.0 }
+  from.y <= hair < to.y and from.mix(to, share).x.abs() <= deck.width / 2.0 + hair
+}
+
+spec fn Stage.has_missed_no_deck(self, thing: Size) -> Bool {
+  not @is_released(thing) or every carrier in 0..@cutouts.size {
+    not (@is_open_to(thing, carrier)
+      and @goes_through(thing, @figures[thing].pose.position, carrier))
+  }
+}
+
+// A rider on a deck that's too steep has fallen off. Any other rider on a solid deck may have, if
+// it's making a move of its own. It then has the speed that it had, and can't land straight back.
+spec fn Stage.has_dealt_with(self, thing: Int, before: Stage) -> Bool {
+  some(some(hold)) = before.carriers.holds.get(thing)
+    else return @carriers.holds.get(thing) == before.carriers.holds.get(thing)
+  if not before.is_on_solid(hold) { return @carriers.holds.get(thing) == some(some(hold)) }
+  if @carriers.holds.get(thing) == some(some(hold)) { return not before.sheds(hold.carrier) }
+
+  is_moving = before.motions[thing].course is :traveling(travel) and travel.is_move
+  (before.sheds(hold.carrier) or is_moving)
+    and @is_released(thing)
+    and @motions[thing].fallen_from.has(hold.carrier)
+    and @motions[thing].course is :loose(speed)
+    and is_speed_between(speed, @motions[thing].previous, @figures[thing].pose)
 }
