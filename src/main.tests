@@ -143,6 +143,36 @@ test "the turtle example tells its story" with scenarios {
   })
 }
 
+const windfall: [u8] = embed "../examples/windfall.scene"
+
+test "the windfall example tells its story" with scenarios {
+  scenarios.run(main, autostart: false, () => {
+    write_file("windfall.scene", windfall)
+    expect run_command("windfall.scene --out windfall.svg") == CommandResult {}
+    expect run_command("windfall.scene --who").stdout == """
+      0 s: red is aboard bough
+      0 s: gold is aboard bough
+      0 s: pink is aboard bough
+      0 s: duckling is aboard jetty
+      0.6 s: gold is on its own
+      1.1 s: red is on its own
+      1.19 s: gold is aboard cart
+      1.4 s: pink is on its own
+      1.69 s: red is aboard cart
+      1.99 s: pink is aboard cart
+      4.81 s: red is on its own
+      4.81 s: gold is on its own
+      4.81 s: pink is on its own
+      5.03 s: pink is aboard boat
+      5.17 s: gold is aboard boat
+      5.36 s: red is aboard boat
+      7.82 s: duckling is on its own
+      8.42 s: duckling is aboard boat
+
+      """
+  })
+}
+
 test "the waves start again when the scene does" with scenarios {
   with_tool(() => {
     picture = run_command("-", input: "length 4.5\nwater blue at 9").stdout
