@@ -28,3 +28,19 @@ awk 'BEGIN {
 "$PROGRAM" relay.scene --out relay.svg
 "$PROGRAM" relay.scene --at 10801 --out still.svg
 grep -q '<title>baton</title><g transform="translate(0,20)">' still.svg
+
+# Five hundred trays fall together, and pile up on a table within one hundredth of a second.
+awk 'BEGIN {
+  print "gravity 1000000\ncutout table at 0 540\ndeck 10 at 0 solid"
+  for (i = 0; i < 500; i++) {
+    y = 539 - i / 50
+    print "cutout hook" i " at 0 " y "\ndeck 10 at 0"
+    print "cutout tray" i " at 0 " y "\ndeck 10 at -0.01 solid"
+    print "at 0 tray" i " boards hook" i "\nat 1 tray" i " falls off"
+  }
+}' > pile.scene
+"$PROGRAM" pile.scene --who > pile.txt
+test "$(grep -c '^1.01 s: tray.* is aboard t' pile.txt)" = 500
+grep -q 'tray499 is aboard tray498' pile.txt
+"$PROGRAM" pile.scene --at 2 --out still.svg
+grep -q '<title>tray499</title><g transform="translate(0,535.01)">' still.svg
