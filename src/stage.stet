@@ -81,6 +81,13 @@ pub fn play(scene: Scene, watch: fn(Stage)) {
       next += 1
     }
 
+    prove if is_in_order(scene.cues) {
+      scene.cues.count(cue => cue.span.start < stage.now) == first
+        and scene.cues.count(cue => cue.span.start <= stage.now) == next
+    } by {
+      count_cues(scene.cues, stage.now, first, next)
+    }
+
     show(scene, stage, proof_only(before), proof_only(met), watch)
   }
 }

@@ -38,6 +38,17 @@ spec fn holds_since(holds: [Hold?], cues: [Cue], first: Int, end: Int) -> [Hold?
   holds_after(holds_since(holds, cues, first, end - 1), cue)
 }
 
+// The cues of this time are those from `first` up to `end`.
+proof fn count_cues(cues: [Cue], now: Tick, first: Int, end: Int) {
+  require 0 <= first <= end <= cues.size
+  require every i, cue in cues {
+    (i < first) == (cue.span.start < now) and (i < end) == (cue.span.start <= now)
+  }
+
+  claim cues.count(cue => cue.span.start < now) == first
+  claim cues.count(cue => cue.span.start <= now) == end
+}
+
 spec fn would_close_ring(carriers: Carriers, cue: Cue) -> Bool {
   match cue.action {
     :board(carrier) => carriers.rests_on(carrier, cue.subject)
