@@ -47,9 +47,8 @@ type Course = still | traveling(Travel) | loose(Speed)
 pub fn play(scene: Scene, watch: fn(Stage)) {
   var stage = Stage(scene), next = 0
   for now in 0..=scene.end() {
-    invariant identical(stage.cutouts, scene.cutouts)
+    // `next` counts the cues that have been performed, which are those from before now.
     invariant if has_no_solids(scene.cutouts) { stage.carriers.holds == holds_told(scene, next) }
-    invariant 0 <= next <= scene.cues.size
     invariant if is_in_order(scene.cues) {
       every i, cue in scene.cues { (i < next) == (cue.span.start < now) }
     }
@@ -61,10 +60,8 @@ pub fn play(scene: Scene, watch: fn(Stage)) {
     stage.meet_solids()
     spec met = stage.carriers.holds
     while scene.cues.get(next) is some(cue) and cue.span.start == now {
-      invariant identical(stage.cutouts, scene.cutouts)
       invariant if has_no_solids(scene.cutouts) { stage.carriers.holds == holds_told(scene, next) }
       invariant stage.carriers.holds == holds_since(met, scene.cues, first, next)
-      invariant first <= next <= scene.cues.size
       invariant stage.now == now and stage.has_no_steep_riders()
       invariant stage.remembers(before.figures)
       invariant if is_in_order(scene.cues) {

@@ -83,8 +83,6 @@ fn Stage.prepare(edit self, upcoming: [Cue]) {
   var passed = Set<Size>()  // An item is only brought toward its next change of carrier.
   var receivers = Receivers()
   for cue in upcoming {
-    invariant @has_same_released(old self)
-
     due = cue.span.start
     if due - @now > reaching_time { break }
     match cue.action {

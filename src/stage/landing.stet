@@ -36,10 +36,6 @@ fn Stage.next_to_land(self) -> List<Size> {
 
   var landings = List<Landing>()
   for thing in 0..@figures.size {
-    invariant if landings.is_empty() {
-      every done in 0..thing { @has_missed_no_deck(done) }
-    }
-
     if @landing_of(thing) is some(landing) { landings.push(landing) }
   }
 
@@ -79,15 +75,7 @@ fn Stage.first_deck_met(self, thing: Size, place: Point) -> Landing? {
   }
 
   var first: Landing? = none
-  for at, carrier in @solids {
-    invariant if first is none {
-      every solid in @solids[..at] {
-        not (@is_open_to(thing, solid) and @goes_through(thing, place, solid))
-      }
-    }
-
-    invariant if first is some(found) { found.thing == thing and @is_open_to(thing, found.carrier) }
-
+  for carrier in @solids {
     deck = @deck_of(carrier)
     from = on_deck(deck, @motions[carrier].previous, @motions[thing].previous.position)
     crossing = Crossing.of(deck, from, on_deck(deck, @figures[carrier].pose, place)) else continue
