@@ -1,9 +1,7 @@
 # Notes
 
 ## Open questions
-- Should a solid deck that's level with the ground scoop up a thing that's already lying there? A tie
-  goes to the deck, but a thing passes through from the side. For now the thing met the ground first,
-  so it stays there until the deck rises.
+None.
 
 ## Rules that must always hold
 1. Nothing jumps position when its carrier changes, even by landing or falling off.
@@ -21,11 +19,19 @@
     time, whatever the hand did before.
 11. A released thing never passes down through a solid deck that it may land on, however fast either
     is moving.
+12. With no arm named, a taker who has an empty hand is never refused for a full one.
 
 ## Other rules
 - One refused event refuses the whole scene.
 - A rider goes down with a carrier that dives.
 - At any one time, landings come first, then falls, and then the cues in the order written.
+- With no arm named, the hand that takes is the first that's empty once the cues before it are done,
+  even those of the same time. The scene plays just as if that arm were named, so no later hand is
+  tried if it's too far away or too late.
+- If no arm is named and all of the taker's hands are full, the refusal says "no hand is free". A
+  handover that's also beyond reach of the first arm still gives that distance, and one whose giver
+  isn't holding the thing still says so.
+- Picking up a thing that you already hold, with no arm named, moves it to your first empty hand.
 - A new move, turn or swing takes over from the one in progress. A change of carrier ends the
   thing's own move and turn.
 - A swing takes over at once from a hand that's coming back from an event, even one at the same time
@@ -41,6 +47,8 @@
   in mid-air, and a move takes over from a fall.
 - Released things meet the ground, the water and solid decks, and pass through other cutouts and
   decks. One that's released inside the ground rests there.
+- A solid deck that's level with the ground slides past a thing that's already lying there, and lifts
+  it only by rising.
 - A thing that lands stops tumbling in that hundredth, and comes upright as the deck sees it.
 - If several things land in one hundredth, those that have or carry a solid deck go first, in the
   order that they meet theirs. The rest are judged by where those decks end up.
