@@ -1,5 +1,5 @@
 // Reads a line such as "at 2 girl walks to 300 400 in 1.5", from after its "at".
-import ./scene { Action, Cue, Cutout, Gait, Goal, Hand }
+import ./scene { Action, Cue, Cutout, Gait, Goal, Hand, Taker }
 import ./ticks { Span, Tick, in_seconds }
 import ./travel { quickest_hop }
 import ./words { Words }
@@ -92,11 +92,15 @@ fn read_hand(edit words: Words, cast: Cast, owner: Size) -> Hand {
   Hand { owner, arm }
 }
 
-// The hand that takes a thing is named after the preposition, or else is its owner's first.
-fn read_taker(edit words: Words, preposition: Str, cast: Cast, owner: Size) -> Hand {
+// The hand that takes a thing is named after the preposition, or else is left to `choose_hands`.
+fn read_taker(edit words: Words, preposition: Str, cast: Cast, owner: Size) -> Taker {
   cutout = cast.cutouts[owner]
   if cutout.arms.is_empty() { fail words.mistake("{cutout.name} has no arms") }
-  if words.eat(preposition) { read_hand(edit words, cast, owner) } else { Hand { owner, arm: 0 } }
+  if words.eat(preposition) {
+    Taker { hand: read_hand(edit words, cast, owner), choice: :named }
+  } else {
+    Taker { hand: Hand { owner, arm: 0 }, choice: :first_empty }
+  }
 }
 
 fn read_goal(edit words: Words) -> Goal {

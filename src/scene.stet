@@ -96,6 +96,10 @@ pub fn Cue.thing_passed(self) -> Size? {
   }
 }
 
+pub fn Cue.taker(self) -> Taker? {
+  if @action is :pick_up(_, taker) | :hand_over(_, taker) { taker } else { none }
+}
+
 pub spec fn is_in_order(cues: [Cue]) -> Bool {
   every i in 0..cues.size {
     every j in i..cues.size { 0 <= cues[i].span.start <= cues[j].span.start }
@@ -111,10 +115,15 @@ pub type Action =
   | step_off(landing: Point)
   | fall_off
   | swing(hand: Hand, to: Point)
-  | pick_up(item: Size, hand: Hand)
+  | pick_up(item: Size, taker: Taker)
   | let_go(item: Size)
-  | hand_over(item: Size, taker: Hand)
+  | hand_over(item: Size, taker: Taker)
   | put_on(item: Size, carrier: Size)
+
+// The hand that takes a thing, and why it's that one.
+pub data Taker { hand: Hand, choice: Choice }
+
+pub type Choice = named | first_empty
 
 pub type Gait = moves | glides | walks | hops
 pub type Goal = to(Point) | by(Point)

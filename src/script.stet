@@ -5,6 +5,7 @@ import ./refusal { check_reach }
 import ./scene {
   Arm, Cutout, Deck, Ground, Leg, Mistake, Outline, Scene, Shape, Water, World, is_in_order,
 }
+import ./takers { choose_hands }
 import ./ticks { in_seconds }
 import ./words { Words }
 
@@ -24,6 +25,7 @@ pub fn parse(text: Str) -> Scene {
 
   var scene = reader.scene
   scene.cues.sort_by_int(cue => cue.span.start)
+  scene.cues = choose_hands(scene.cues, scene.cutouts)
   end = scene.end()
   if scene.cues.first_where(cue => cue.span.start > end) is some(late) {
     fail Mistake { line: late.line, message: "the scene is over at {in_seconds(end)} s" }

@@ -277,9 +277,9 @@ fn Stage.perform(edit self, cue: Cue) {
   // A handover puts the item in the taker's hand, and changes no other carrier. That hand is
   // already on the item's grip, so the item has no gap to close in the next tick either.
   claim if succeeds and cue.action is :hand_over(item, taker) | :pick_up(item, taker) {
-    @carriers.holds == (old @carriers.holds).with_item_at(item, hold_in(taker))
-      and (old self).way_into(taker, item).length() <= 2.0 * hair
-      and (old self).distance_to(taker, item) <= (old self).reach_of(taker) + hair
+    @carriers.holds == (old @carriers.holds).with_item_at(item, hold_in(taker.hand))
+      and (old self).way_into(taker.hand, item).length() <= 2.0 * hair
+      and (old self).distance_to(taker.hand, item) <= (old self).reach_of(taker.hand) + hair
   }
 
   // A released thing starts off with the speed that it had over the last tick.
@@ -291,8 +291,8 @@ fn Stage.perform(edit self, cue: Cue) {
   // If the two arms can't meet, it's refused with the distance between their shoulders.
   claim if cue.action is :hand_over(item, taker)
       and (old self).hand_of(cue.subject, item) is some(giver) {
-    distance = ((old self).shoulder_of(taker) - (old self).shoulder_of(giver)).length()
-    if distance > (old self).reach_of(giver) + (old self).reach_of(taker) + hair {
+    distance = ((old self).shoulder_of(taker.hand) - (old self).shoulder_of(giver)).length()
+    if distance > (old self).reach_of(giver) + (old self).reach_of(taker.hand) + hair {
       fails Reason.beyond_reach(reported, _) and reported == distance
     }
   }
@@ -302,9 +302,9 @@ fn Stage.perform(edit self, cue: Cue) {
     (old self).hand_of(cue.subject, item) is some(giver)
       and identical(
         distance,
-        ((old self).shoulder_of(taker) - (old self).shoulder_of(giver)).length(),
+        ((old self).shoulder_of(taker.hand) - (old self).shoulder_of(giver)).length(),
       )
-      and identical(reach, (old self).reach_of(giver) + (old self).reach_of(taker))
+      and identical(reach, (old self).reach_of(giver) + (old self).reach_of(taker.hand))
       and not distance <= reach + hair
   }
 
@@ -345,9 +345,9 @@ fn Stage.perform(edit self, cue: Cue) {
     :step_off(landing) => @step_off(cue, landing)
     :fall_off => @release(cue.subject)
     :swing(hand, to) => @swing(hand, to, cue.span)
-    :pick_up(item, hand) => @pick_up(hand, item)
+    :pick_up(item, taker) => @pick_up(taker.hand, item)
     :let_go(item) => @let_go(cue.subject, item)
-    :hand_over(item, taker) => @hand_over(cue.subject, item, taker)
+    :hand_over(item, taker) => @hand_over(cue.subject, item, taker.hand)
     :put_on(item, carrier) => @put_on(cue.subject, item, carrier)
   }
 }

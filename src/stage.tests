@@ -187,7 +187,7 @@ test "a swing may be quicker than a hurrying hand" {
 
 test "what hands can't do is refused" {
   (cues, reason) = each(
-    ("at 1 girl picks up apple", "that hand is full"),
+    ("at 1 girl picks up apple with right", "that hand is full"),
     ("at 1 girl lets go of apple", "they aren't holding it"),
     ("at 1 apple lets go of basket", "they aren't holding it"),
     ("at 1 basket moves by 1 1", "it's being held"),

@@ -86,7 +86,7 @@ fn parts_of(hand: Hand, cues: [Cue]) -> List<Part> {
   for cue in cues {
     part = match cue.action {
       :swing(swung, _) if swung == hand => Part.swings
-      :pick_up(_, taker) | :hand_over(_, taker) if taker == hand => :is_wanted
+      :pick_up(_, taker) | :hand_over(_, taker) if taker.hand == hand => :is_wanted
       :hand_over(item, _) | :put_on(item, _) if load == item => :is_wanted
       else => if load is not none and cue.thing_passed() == load { :loses } else { :nothing }
     }

@@ -86,13 +86,13 @@ fn Stage.prepare(edit self, upcoming: [Cue]) {
     due = cue.span.start
     if due - @now > reaching_time { break }
     match cue.action {
-      :pick_up(item, hand) => @fetch(hand, item, due)
+      :pick_up(item, taker) => @fetch(taker.hand, item, due)
       :hand_over(item, taker) => {
         if not passed.has(item) {
-          @bring(cue, item, taker.owner, :offering(taker), edit receivers)
+          @bring(cue, item, taker.hand.owner, :offering(taker.hand), edit receivers)
         }
 
-        @fetch(taker, item, due)
+        @fetch(taker.hand, item, due)
       }
       :put_on(item, carrier) if @cutouts[carrier].deck is some(deck) and not passed.has(item) =>
         @bring(cue, item, carrier, :setting_down(item, carrier, deck), edit receivers)

@@ -9,8 +9,8 @@ spec fn holds_after(holds: [Hold?], cue: Cue) -> [Hold?] {
   match cue.action {
     :board(carrier) => with_hold(holds, cue.subject, Hold { carrier })
     :put_on(item, carrier) => with_hold(holds, item, Hold { carrier })
-    :pick_up(item, hand) | :hand_over(item, hand) =>
-      with_hold(holds, item, Hold { carrier: hand.owner, hand: hand.arm })
+    :pick_up(item, taker) | :hand_over(item, taker) =>
+      with_hold(holds, item, Hold { carrier: taker.hand.owner, hand: taker.hand.arm })
     :step_off(_) | :fall_off => with_hold(holds, cue.subject, none)
     :let_go(item) => with_hold(holds, item, none)
     :move(_, _) | :turn_to(_) | :turn_by(_) | :turn_around | :swing(_, _) => holds
@@ -53,7 +53,7 @@ spec fn would_close_ring(carriers: Carriers, cue: Cue) -> Bool {
   match cue.action {
     :board(carrier) => carriers.rests_on(carrier, cue.subject)
     :put_on(item, carrier) => carriers.rests_on(carrier, item)
-    :pick_up(item, hand) | :hand_over(item, hand) => carriers.rests_on(hand.owner, item)
+    :pick_up(item, taker) | :hand_over(item, taker) => carriers.rests_on(taker.hand.owner, item)
     else => false
   }
 }
@@ -95,8 +95,9 @@ spec fn is_mid_swing(motion: HandMotion, now: Tick) -> Bool {
 // Whether the cue swings this hand, or has it take or give a thing.
 spec fn Stage.needs(self, cue: Cue, hand: Hand) -> Bool {
   match cue.action {
-    :swing(used, _) | :pick_up(_, used) => used == hand
-    :hand_over(item, taker) => taker == hand or @carriers.holds[item] == hold_in(hand)
+    :swing(used, _) => used == hand
+    :pick_up(_, taker) => taker.hand == hand
+    :hand_over(item, taker) => taker.hand == hand or @carriers.holds[item] == hold_in(hand)
     :put_on(item, _) => @carriers.holds[item] == hold_in(hand)
     else => false
   }
