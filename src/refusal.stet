@@ -1,6 +1,6 @@
 // Why an event can't happen.
 import ./geometry { decimal }
-import ./scene { Cue, steepest }
+import ./scene { Choice, Cue, steepest }
 import ./ticks { in_seconds }
 
 pub data Refusal { cue: Cue, reason: Reason }
@@ -17,7 +17,17 @@ pub type Reason =
   | in_hand
 
 pub fn Refusal.message(self) -> Text {
-  "at {in_seconds(@cue.span.start)} s, '{@cue.sentence}' is refused: {@reason.message()}"
+  "at {in_seconds(@cue.span.start)} s, '{@cue.sentence}' is refused: {@why()}"
+}
+
+// Having no free hand doesn't hide another reason, such as a handover's distance.
+fn Refusal.why(self) -> Text {
+  if @cue.taker()?.choice != Choice.none_empty { return @reason.message() }
+  if @reason is :hand_full {
+    "no hand is free"
+  } else {
+    "{@reason.message()}; also, no hand is free"
+  }
 }
 
 fn Reason.message(self) -> Text {

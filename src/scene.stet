@@ -123,7 +123,8 @@ pub type Action =
 // The hand that takes a thing, and why it's that one.
 pub data Taker { hand: Hand, choice: Choice }
 
-pub type Choice = named | first_empty
+// If none is empty, the hand is the first, and the event is refused when its time comes.
+pub type Choice = named | first_empty | none_empty
 
 pub type Gait = moves | glides | walks | hops
 pub type Goal = to(Point) | by(Point)

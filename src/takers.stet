@@ -34,6 +34,6 @@ fn choose(taker: Taker, holders: [Hand?], cutouts: [Cutout]) -> Taker {
     if holder is some(hand) and hand.owner == owner { is_full[hand.arm] = true }
   }
 
-  arm = is_full.find(false) else return taker
+  arm = is_full.find(false) else return Taker { hand: Hand { owner, arm: 0 }, choice: :none_empty }
   Taker { hand: Hand { owner, arm }, choice: :first_empty }
 }

@@ -92,3 +92,37 @@ test "a named arm that's full is refused, though another is empty" {
   cue = each("girl picks up pear with right", "boy hands ball to girl into right")
   expect last_change(market + "at 2 {cue}") == "at 2 s, '{cue}' is refused: that hand is full"
 }
+
+const laden = market + "at 1 girl picks up pear\n"
+
+test "with no arm named and every hand full, no hand is free" {
+  cue = each(
+    "girl picks up plum",
+    "girl picks up ball",
+    "girl picks up pear",
+    "boy hands ball to girl",
+    "girl hands apple to girl",
+    "boy picks up plum",
+    "boy hands ball to boy",
+  )
+  expect last_change(laden + "at 2.5 {cue}") == "at 2.5 s, '{cue}' is refused: no hand is free"
+}
+
+test "a named arm is refused as full, even if the others are too" {
+  cue = each("girl picks up plum with left", "girl hands apple to boy into paw")
+  expect last_change(laden + "at 2 {cue}") == "at 2 s, '{cue}' is refused: that hand is full"
+}
+
+test "a handover to someone with no free hand still gives its distance, or its other fault" {
+  (cue, reason) = each(
+    ("boy moves by 61 0", "the distance is 121, and the reach is only 120"),
+    ("boy lets go of ball", "they aren't holding it"),
+  )
+  expect last_change(laden + "at 1 {cue}\nat 2 boy hands ball to girl")
+    == "at 2 s, 'boy hands ball to girl' is refused: {reason}; also, no hand is free"
+}
+
+test "an earlier refusal is reported before one for having no free hand" {
+  expect last_change(laden + "at 3 girl picks up plum\nat 2 plum falls off")
+    == "at 2 s, 'plum falls off' is refused: it isn't being carried"
+}
