@@ -469,3 +469,112 @@ test "a cart that's too steep can't be boarded" with scenarios {
     + "the deck is too steep: its tilt is 60 degrees, and the most is 45\n"
   expect_who(text, CommandResult { exit_code: 1, stderr })
 }
+
+const girl = """
+  cutout girl at 100 400
+    circle red 0 -40 20
+    arm right tan 4 from 10 -60 to 25 -40 reach 60
+    arm left tan 4 from -10 -60 to -25 -40 reach 60
+
+  """
+
+fn trinket(name: Str, place: Str) -> Text { "cutout {name} at {place}\ncircle gold 0 -5 5\n" }
+
+const fruit_stall = girl
+  + trinket("apple", "120 370")
+  + trinket("pear", "80 370")
+  + trinket("plum", "100 380")
+  + "at 1 girl picks up apple\n"
+
+test "a girl picks up a second fruit with her other hand" with scenarios {
+  stdout = "1 s: apple is held by girl (right)\n2 s: pear is held by girl (left)\n"
+  expect_who(fruit_stall + "at 2 girl picks up pear", CommandResult { stdout })
+}
+
+test "a girl with a basket is handed a ball" with scenarios {
+  text = girl + """
+    cutout boy at 180 400
+      circle blue 0 -40 20
+      arm paw tan 4 from -10 -60 to -25 -40 reach 60
+    {trinket("basket", "120 370")}
+    {trinket("ball", "170 370")}
+    at 0 girl picks up basket
+    at 0 boy picks up ball
+    at 2 boy hands ball to girl
+    """
+  stdout = """
+    0 s: basket is held by girl (right)
+    0 s: ball is held by boy (paw)
+    2 s: ball is held by girl (left)
+
+    """
+  expect_who(text, CommandResult { stdout })
+}
+
+test "a hand that has let go takes the next thing" with scenarios {
+  text = fruit_stall + """
+    at 2 girl picks up pear
+    at 3 girl lets go of apple
+    at 5 girl picks up plum
+    """
+  stdout = """
+    1 s: apple is held by girl (right)
+    2 s: pear is held by girl (left)
+    3 s: apple is on its own
+    5 s: plum is held by girl (right)
+
+    """
+  expect_who(text, CommandResult { stdout })
+}
+
+test "a girl hands a ball to herself" with scenarios {
+  text = girl + trinket("ball", "120 370") + "at 1 girl picks up ball\nat 3 girl hands ball to girl"
+  stdout = "1 s: ball is held by girl (right)\n3 s: ball is held by girl (left)\n"
+  expect_who(text, CommandResult { stdout })
+}
+
+test "a third fruit is refused, since no hand is free" with scenarios {
+  text = fruit_stall + "at 2 girl picks up pear\nat 3 girl picks up plum"
+  stderr = "carry: line 13: at 3 s, 'girl picks up plum' is refused: no hand is free\n"
+  expect_who(text, CommandResult { exit_code: 1, stderr })
+}
+
+test "a full hand that's named is still refused" with scenarios {
+  text = fruit_stall + "at 2 girl picks up pear with right"
+  stderr = "carry: line 12: at 2 s, 'girl picks up pear with right' is refused: that hand is full\n"
+  expect_who(text, CommandResult { exit_code: 1, stderr })
+}
+
+test "an octopus doesn't try its third arm when its second is too short" with scenarios {
+  text = """
+    cutout octopus at 100 400
+      circle purple 0 -30 20
+      arm one purple 4 from 0 -30 to 20 -10 reach 60
+      arm two purple 4 from 0 -30 to 0 -10 reach 40
+      arm three purple 4 from 0 -30 to -20 -10 reach 90
+    {trinket("shell", "120 370")}
+    {trinket("pearl", "130 410")}
+    at 1 octopus picks up shell
+    at 2 octopus picks up pearl
+    """
+  stderr = "carry: line 13: at 2 s, 'octopus picks up pearl' is refused: "
+    + "the distance is 50, and the reach is only 40\n"
+  expect_who(text, CommandResult { exit_code: 1, stderr })
+}
+
+test "a rug slides past an apple that's lying on the ground" with scenarios {
+  text = """
+    length 5
+    ground 0 600 at 400
+    cutout rug at 30 400
+      rectangle red -30 0 60 2
+      deck 60 at 0 solid
+    {girl}
+    {trinket("apple", "120 370")}
+    at 0 girl picks up apple
+    at 1 girl lets go of apple
+    at 3 rug moves by 200 0 in 1
+    """
+  stdout = "0 s: apple is held by girl (right)\n1 s: apple is on its own\n"
+  expect_who(text, CommandResult { stdout })
+}
