@@ -208,6 +208,29 @@ test "giving a thing away moves nothing until the giver has got it for the last 
   }
 }
 
+// Each story ends with an event that may be refused.
+test "with no arm named, a story plays just as if the first empty one were" (seed: u64) {
+  story = crowded_story(seed)
+  holds = record(story).holds.last() else panic("there are no frames")
+  time = max(story.acts.last()?.time else 0, story.moves.last()?.time else 0)
+  var rng = random.new(seed)
+  for delay in [0, 1, 10, 30, 70] {
+    act = any_act(edit rng, time + delay, holds)
+    longer = Story { ..story, acts: story.acts + [act] }
+    (named, terse) = (record(longer), record(Story { ..longer, is_terse: true }))
+    expect terse.frames == named.frames and terse.holds == named.holds
+    expect terse.refusal.map(refusal => (refusal.cue.line, refusal.reason))
+      == named.refusal.map(refusal => (refusal.cue.line, refusal.reason))
+
+    // With both hands full, a terse story names the left arm and leaves out the right.
+    has_no_hand = act.outcome().1 is some(hold)
+      and hold.hand == Int(Side.right)
+      and holds.count(other => other?.carrier == hold.carrier and other?.hand is not none) == 2
+    expect has_no_hand
+      == (terse.refusal is some(refusal) and refusal.message().ends_with("no hand is free"))
+  }
+}
+
 test "of two things that are to be put on each other, the second waits for the first" {
   (delay, is_accepted) = each((1, false), (30, true))
   story = Story {

@@ -28,6 +28,7 @@ pub data Story {
   reaches: [F64; 2] = [90.0, 90.0],
   acts: List<Act> = [],
   moves: List<Move> = [],
+  is_terse: Bool = false,  // An arm is named only if it wouldn't be used anyway.
 }
 
 pub const stride = 90.0
@@ -52,8 +53,20 @@ pub fn Story.script(self) -> Text {
   }
 
   for move in @moves { text += cue(move.time, move.mover, move.movement.words()) }
-  for act in @acts { text += cue(act.time, act.actor, act.event.words()) }
+  var holds: List<Hold?> = List.filled(4, none)
+  for act in @acts {
+    (thing, hold) = act.outcome()
+    is_named = not (@is_terse and hold is some(new) and new.hand == usual_arm(holds, new.carrier))
+    text += cue(act.time, act.actor, act.event.words(is_named))
+    holds[thing] = hold
+  }
+
   text
+}
+
+// The first arm that's empty, or else the first.
+fn usual_arm(holds: [Hold?], carrier: Size) -> Size {
+  [0, 1].find_where(arm => not holds.has(Hold { carrier, hand: arm })) else 0
 }
 
 fn cue(time: Tick, who: Who, action: Str) -> Text {
@@ -71,8 +84,10 @@ fn Movement.words(self) -> Text {
   "{action} in 0.6"
 }
 
-fn Event.words(self) -> Text {
+fn Event.words(self, is_named: Bool) -> Text {
   match self {
+    :picks_up(item, _) if not is_named => "picks up {item.name}"
+    :hands(item, taker, _) if not is_named => "hands {item.name} to {taker.name}"
     :picks_up(item, side) => "picks up {item.name} with {side.name}"
     :hands(item, taker, side) => "hands {item.name} to {taker.name} into {side.name}"
     :puts(item, carrier) => "puts {item.name} on {carrier.name}"
