@@ -5,7 +5,7 @@ import ./refusal { check_reach }
 import ./scene {
   Arm, Cutout, Deck, Ground, Leg, Mistake, Outline, Scene, Shape, Water, World, is_in_order,
 }
-import ./takers { choose_hands }
+import ./takers { are_well_chosen, choose_hands }
 import ./ticks { in_seconds }
 import ./words { Words }
 
@@ -14,6 +14,7 @@ type Reader { scene: Scene = Scene {}, cutout_numbers: Map<Text, Size> = Map() }
 
 pub fn parse(text: Str) -> Scene {
   claim if succeeds { is_in_order(result.cues) }
+  claim if succeeds { are_well_chosen(result.cues, result.cutouts) }
 
   var reader = Reader {}
   for index, line in text.trim_prefix("\u{feff}").lines() {

@@ -6,6 +6,7 @@ import ./geometry { Point, Pose, mirrored, origin, point, rotated, tilt }
 import ./physics { Contact }
 import ./refusal { Reason, Refusal, check_reach, slack }
 import ./scene { Arm, Cue, Cutout, Deck, Gait, Goal, Hand, Scene, World, is_in_order }
+import ./takers { are_well_chosen, holders_after, is_well_chosen }
 import ./ticks { Span, Tick, Tween, ease, tick_seconds }
 import ./travel { Speed, Travel, quickest_hop }
 
@@ -45,10 +46,24 @@ type Course = still | traveling(Travel) | loose(Speed)
 // Shows `watch` the stage at every tick, once that tick's cues have been performed. If one is
 // refused, the last stage that it's shown is the one that refused it.
 pub fn play(scene: Scene, watch: fn(Stage)) {
+  // With no arm named, the hand that takes is the first that's really empty at that moment.
+  claim before Stage.perform(current, cue) {
+    if are_well_chosen(scene.cues, scene.cutouts) {
+      is_well_chosen(cue, holders_in(current.carriers.holds), scene.cutouts)
+    }
+  }
+
+  // So a refusal for a full hand means that it was named, or that they were all full.
+  claim if are_well_chosen(scene.cues, scene.cutouts)
+      and fails Refusal { cue, reason: :hand_full } {
+    cue.taker() is some(taker) and taker.choice is not :first_empty
+  }
+
   var stage = Stage(scene), next = 0
   for now in 0..=scene.end() {
     // `next` counts the cues that have been performed, which are those from before now.
     invariant if has_no_solids(scene.cutouts) { stage.carriers.holds == holds_told(scene, next) }
+    invariant holders_in(stage.carriers.holds) == holders_after(scene.cues[..next], scene.cutouts)
     invariant if is_in_order(scene.cues) {
       every i, cue in scene.cues { (i < next) == (cue.span.start < now) }
     }
@@ -61,6 +76,7 @@ pub fn play(scene: Scene, watch: fn(Stage)) {
     spec met = stage.carriers.holds
     while scene.cues.get(next) is some(cue) and cue.span.start == now {
       invariant if has_no_solids(scene.cutouts) { stage.carriers.holds == holds_told(scene, next) }
+      invariant holders_in(stage.carriers.holds) == holders_after(scene.cues[..next], scene.cutouts)
       invariant stage.carriers.holds == holds_since(met, scene.cues, first, next)
       invariant stage.now == now and stage.has_no_steep_riders()
       invariant stage.remembers(before.figures)
@@ -169,7 +185,7 @@ fn Stage.speed_of(self, thing: Size) -> Speed {
 // Everything moves after what it follows: a body after its carrier, a giving hand after the body
 // that it gives to, and a fetching hand last.
 fn Stage.advance(edit self, now: Tick) {
-  claim identical(@carriers, old @carriers)
+  claim identical(@carriers, old @carriers) and @now == now
   claim @remembers(old @figures) and @has_same_released(old self)
   claim @all_follow_carriers()
 
@@ -264,7 +280,7 @@ fn Stage.meet_solids(edit self) {
 
 fn Stage.perform(edit self, cue: Cue) {
   // Nothing jumps. A cue only decides how things will move in later ticks.
-  claim identical(@figures, old @figures)
+  claim identical(@figures, old @figures) and @now == old @now
   claim every thing in 0..@motions.size {
     identical(@motions[thing].previous, (old @motions)[thing].previous)
   }
@@ -314,6 +330,12 @@ fn Stage.perform(edit self, cue: Cue) {
     cue.action is :board(carrier) | :put_on(_, carrier) and @sheds(carrier)
   }
 
+  // A full hand takes nothing, and nothing else is refused as full.
+  claim if succeeds and cue.taker() is some(taker) { not (old self).is_full(taker.hand) }
+  claim if fails Reason.hand_full {
+    cue.taker() is some(taker) and (old self).is_full(taker.hand)
+  }
+
   claim if fails Reason.would_carry_itself { would_close_ring(old @carriers, cue) }
 
   // Whatever is carried can fall off, and whatever is held can be let go by its holder.
@@ -356,6 +378,7 @@ fn Stage.perform(edit self, cue: Cue) {
 fn Stage.change_carrier(edit self, thing: Size, hold: Hold?) {
   proved require if is_in_hand(hold) { not @carriers.holds.has(hold) }
   proved require not is_fetching(@motions, hold)
+  claim @has_same_swings(old self)
 
   if @hand_holding(thing) is some(hand) and not @is_swinging(hand) { @send_back(hand) }
   @carriers.set(thing, hold) catch _ { fail Reason.would_carry_itself }

@@ -49,6 +49,14 @@ proof fn count_cues(cues: [Cue], now: Tick, first: Int, end: Int) {
   claim cues.count(cue => cue.span.start <= now) == end
 }
 
+// The hand that each thing is in.
+spec fn holders_in(holds: [Hold?]) -> [Hand?] { holds.map(hold => holder_in(hold)) }
+
+spec fn holder_in(hold: Hold?) -> Hand? {
+  held = try hold
+  Hand { owner: held.carrier, arm: try held.hand }
+}
+
 spec fn would_close_ring(carriers: Carriers, cue: Cue) -> Bool {
   match cue.action {
     :board(carrier) => carriers.rests_on(carrier, cue.subject)
@@ -90,6 +98,16 @@ spec fn is_fetching(motions: [Motion], hold: Hold?) -> Bool {
 // The hand has no errand, is back from its last one, and has a swing that isn't over.
 spec fn is_mid_swing(motion: HandMotion, now: Tick) -> Bool {
   motion.errand is :resting and motion.span.end <= now < motion.rest.span.end
+}
+
+spec fn Stage.has_same_swings(self, before: Stage) -> Bool {
+  every owner in 0..before.motions.size {
+    every arm, motion in before.motions[owner].hands {
+      if is_mid_swing(motion, before.now) {
+        @motions.get(owner)?.hands.get(arm) is some(after) and identical(after, motion)
+      }
+    }
+  }
 }
 
 // Whether the cue swings this hand, or has it take or give a thing.
