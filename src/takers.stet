@@ -8,9 +8,8 @@ pub fn choose_hands(cues: [Cue], cutouts: [Cutout]) -> List<Cue> {
   claim result.size == cues.size and every i, cue in cues { keeps_to(result[i], cue) }
 
   var chosen = List<Cue>(), holders: List<Hand?> = List.filled(cutouts.size, none)
-  for number, written in cues {
+  for written in cues {
     invariant holders == holders_after(chosen, cutouts) and are_well_chosen(chosen, cutouts)
-    invariant chosen.size == number and every i, cue in chosen { keeps_to(cue, cues[i]) }
 
     cue = with_hand_chosen(written, holders, cutouts)
     if cue.thing_passed() is some(thing) { holders[thing] = cue.taker()?.hand }

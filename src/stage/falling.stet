@@ -17,7 +17,6 @@ fn Stage.drop_riders(edit self) {
   claim every thing in 0..@figures.size { @has_dealt_with(thing, old self) }
 
   for thing in 0..@figures.size {
-    invariant identical(@figures, old @figures) and @has_same_past(old self)
     invariant every done in 0..thing { @has_dealt_with(done, old self) }
     invariant every later in thing..@figures.size {
       @carriers.holds[later] == (old @carriers.holds)[later]
