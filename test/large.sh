@@ -44,3 +44,16 @@ test "$(grep -c '^1.01 s: tray.* is aboard t' pile.txt)" = 500
 grep -q 'tray499 is aboard tray498' pile.txt
 "$PROGRAM" pile.scene --at 2 --out still.svg
 grep -q '<title>tray499</title><g transform="translate(0,535.01)">' still.svg
+
+# A creature with five thousand arms fills them all in order, and then has none free.
+awk 'BEGIN {
+  print "cutout beast at 0 0"
+  for (i = 0; i < 5000; i++) print "arm a" i " red 1 from 0 0 to 0 9 reach 30"
+  for (i = 0; i < 5000; i++) print "cutout shell" i " at 10 0\nat 1 beast picks up shell" i
+}' > arms.scene
+"$PROGRAM" arms.scene --who > arms.txt
+test "$(grep -c '^1 s: shell\([0-9]*\) is held by beast (a\1)$' arms.txt)" = 5000
+status=0
+{ cat arms.scene; echo "at 2 beast picks up shell0"; } | "$PROGRAM" - 2> error || status=$?
+test "$status" = 1
+grep -q 'at 2 s, .* is refused: no hand is free$' error
