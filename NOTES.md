@@ -25,12 +25,11 @@ None.
 - One refused event refuses the whole scene.
 - A rider goes down with a carrier that dives.
 - At any one time, landings come first, then falls, and then the cues in the order written.
-- With no arm named, the hand that takes is the first that's empty once the cues before it are done,
-  even those of the same time. The scene plays just as if that arm were named, so no later hand is
-  tried if it's too far away or too late.
-- If no arm is named and all of the taker's hands are full, the refusal says "no hand is free". A
-  handover that's also beyond reach of the first arm still gives that distance, and one whose giver
-  isn't holding the thing still says so.
+- With no arm named, a hand counts as empty if it is once the cues before are done, even those of the
+  same time. So one that has only just let go is chosen, and may be too late, while a later one is
+  idle.
+- A handover to a taker with no free hand may have another fault, and the refusal then gives both:
+  the giver isn't holding the thing, or it's beyond reach of the taker's first arm, with the distance.
 - Picking up a thing that you already hold, with no arm named, moves it to your first empty hand.
 - A new move, turn or swing takes over from the one in progress. A change of carrier ends the
   thing's own move and turn.
