@@ -29,7 +29,8 @@ None.
   same time. So one that has only just let go is chosen, and may be too late, while a later one is
   idle.
 - A handover to a taker with no free hand may have another fault, and the refusal then gives both:
-  the giver isn't holding the thing, or it's beyond reach of the taker's first arm, with the distance.
+  the giver isn't holding the thing, or it's beyond reach of the taker's first arm, with the
+  distance.
 - Picking up a thing that you already hold, with no arm named, moves it to your first empty hand.
 - A new move, turn or swing takes over from the one in progress. A change of carrier ends the
   thing's own move and turn.
