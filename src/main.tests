@@ -578,3 +578,29 @@ test "a rug slides past an apple that's lying on the ground" with scenarios {
   stdout = "0 s: apple is held by girl (right)\n1 s: apple is on its own\n"
   expect_who(text, CommandResult { stdout })
 }
+
+fn dot(name: Str, place: Str) -> Text { "cutout {name} at {place}\ncircle red 0 -8 8\n" }
+
+// It can only take a thing that's close by, so it shows where the thing has got to.
+fn catcher(name: Str, place: Str, reach: Int = 1) -> Text {
+  "cutout {name} at {place}\narm paw tan 1 from 0 0 to 0 0 reach {reach}\n"
+}
+
+test "level walks and hops that take over from each other end on the floor" with scenarios {
+  text = """
+    {dot("girl", "100 400")}
+    {dot("frog", "100 300")}
+    {catcher("bear", "291.07 400")}
+    {catcher("wolf", "379.2 300")}
+    at 0 girl walks by 70 0 in 1.3
+    at 1 girl walks by 70 0 in 1.3
+    at 2 girl walks by 70 0 in 1.3
+    at 2 frog hops by 100 0
+    at 2.4 frog hops by 100 0
+    at 2.8 frog hops by 100 0
+    at 4 bear picks up girl
+    at 5 wolf picks up frog
+    """
+  stdout = "4 s: girl is held by bear (paw)\n5 s: frog is held by wolf (paw)\n"
+  expect_who(text, CommandResult { stdout })
+}
