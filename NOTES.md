@@ -20,6 +20,8 @@ None.
 11. A released thing never passes down through a solid deck that it may land on, however fast either
     is moving.
 12. With no arm named, a taker who has an empty hand is never refused for a full one.
+13. Where moves end never depends on the bounce of a walk or a hop, and nothing jumps when one takes
+    over.
 
 ## Other rules
 - One refused event refuses the whole scene.

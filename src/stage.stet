@@ -8,7 +8,7 @@ import ./refusal { Reason, Refusal, check_reach, slack }
 import ./scene { Arm, Cue, Cutout, Deck, Gait, Goal, Hand, Scene, World, is_in_order }
 import ./takers { are_well_chosen, holders_after, is_well_chosen }
 import ./ticks { Span, Tick, Tween, ease, tick_seconds }
-import ./travel { Speed, Travel, quickest_hop }
+import ./travel { Speed, Stretch, Travel, quickest_hop }
 
 part stage/falling, stage/giving, stage/hands, stage/landing, stage/riding, stage/rules
 
@@ -407,7 +407,14 @@ fn Stage.start_move(edit self, cue: Cue, gait: Gait, goal: Goal) {
     :by(amount) => amount
   }
 
-  @motions[cue.subject].course = :traveling(Travel { span: cue.span, gait, shift, is_move: true })
+  stretch = Stretch { span: cue.span, gait, shift }
+  edit course = @motions[cue.subject].course
+  course = :traveling(match course {
+    :traveling(travel) if not travel.is_move => Travel.move(stretch)
+    :traveling(travel) if goal is :to(_) => travel.then_to(stretch)
+    :traveling(travel) => travel.then_by(stretch)
+    :still | :loose(_) => Travel.move(stretch)
+  })
 }
 
 // This goes the short way, since the author can't know how often a falling thing has tumbled.

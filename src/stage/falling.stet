@@ -34,11 +34,11 @@ fn Stage.must_fall(self, thing: Size) -> Bool {
   if is_too_steep(deck, pose.angle) { return true }
 
   :traveling(travel) = @motions[thing].course else return false
-  if not travel.is_move or @now > travel.span.end { return false }
+  if not travel.is_move or @now > travel.end() { return false }
 
   // Every gait keeps to one direction across, so the whole shift says which way this tick went.
   place = on_deck(deck, pose, @figures[thing].pose.position)
-  outward = if place.x > 0.0 { travel.shift.x } else { -travel.shift.x }
+  outward = if place.x > 0.0 { travel.shift().x } else { -travel.shift().x }
   is_beyond_ends(deck, place) and outward > slack
 }
 

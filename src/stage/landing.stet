@@ -108,7 +108,8 @@ fn Stage.land(edit self, landing: Landing) {
   @change_carrier(thing, Hold { carrier }) catch _ { panic("nothing lands on what it carries") }
 
   span = Span { start: @now - 1, end: @now }
-  @motions[thing].course = :traveling(Travel { span, gait: :glides, shift: crossing.way_down() })
+  way_down = Stretch { span, gait: :glides, shift: crossing.way_down() }
+  @motions[thing].course = :traveling(Travel.arrival(way_down))
   @motions[thing].turn = Tween {
     span: Span { start: @now, end: @now + righting_time },
     from: tilt(@motions[thing].previous.angle - @motions[carrier].previous.angle),
