@@ -604,3 +604,60 @@ test "level walks and hops that take over from each other end on the floor" with
   stdout = "4 s: girl is held by bear (paw)\n5 s: frog is held by wolf (paw)\n"
   expect_who(text, CommandResult { stdout })
 }
+
+test "a walk during a step on or off a deck is measured from the step's landing" with scenarios {
+  text = """
+    cutout cart at 120 400
+      deck 80 at -20
+    {dot("girl", "100 400")}
+    {dot("boy", "150 380")}
+    {catcher("bear", "110 380")}
+    {catcher("wolf", "230 400")}
+    at 0 boy boards cart
+    at 1 girl boards cart
+    at 1.2 girl walks by 10 0
+    at 2 boy steps off to 180 400
+    at 2.2 boy walks by 50 0
+    at 3 bear picks up girl
+    at 4 wolf picks up boy
+    """
+  stdout = """
+    0 s: boy is aboard cart
+    1 s: girl is aboard cart
+    2 s: boy is on its own
+    3 s: girl is held by bear (paw)
+    4 s: boy is held by wolf (paw)
+
+    """
+  expect_who(text, CommandResult { stdout })
+}
+
+const mooring = """
+  cutout raft at 200 400
+    deck 80 at 0 solid
+  {dot("girl", "110 380")}
+  at 1 girl boards raft
+
+  """
+
+test "a girl who walks as she boards a raft from afar ends up on it" with scenarios {
+  text = mooring + catcher("bear", "270 400") + """
+    at 1 girl walks by 10 0
+    at 2 raft moves by 100 0
+    at 3 bear picks up girl
+    """
+  stdout = "1 s: girl is aboard raft\n3 s: girl is held by bear (paw)\n"
+  expect_who(text, CommandResult { stdout })
+}
+
+test "a girl who walks back as she boards a raft is left behind" with scenarios {
+  text = mooring + catcher("bear", "130 480", reach: 70) + """
+    ground 0 960 at 450
+    at 1.1 girl walks by -10 0
+    at 3 raft moves by 300 0
+    at 5 bear picks up girl
+    """
+  with_tool(() => {
+    expect run_command("- --out picture.svg", input: text) == CommandResult {}
+  })
+}
