@@ -20,8 +20,8 @@ None.
 11. A released thing never passes down through a solid deck that it may land on, however fast either
     is moving.
 12. With no arm named, a taker who has an empty hand is never refused for a full one.
-13. Where moves end never depends on the bounce of a walk or a hop, and nothing jumps when one takes
-    over.
+13. Where moves end never depends on the bounce of a walk or a hop, or on how far a step had got, and
+    nothing jumps when one takes over.
 
 ## Other rules
 - One refused event refuses the whole scene.
@@ -65,8 +65,13 @@ None.
   to its tumbling. After a move of its own, it turns as told.
 - A floater lies at least a five-thousandth of `gravity` deep, which is 0.12 by default.
 - A step on or off a deck takes at least 0.2 s, however short it is. A move may be quicker.
-- A rider may walk past the end of a deck that isn't solid, and is still carried. So is one whose
-  hop onto a solid deck is cut short beyond its end, until it moves outward.
+- A move `to` a place goes straight there in its own time, even from the middle of a step or a hop.
+  A move `by` an amount makes up what the move before left of a bounce or a step. That's done when
+  the first of the two is to end, however soon, or when the step's time is up, if that's later.
+- A rider may walk past the end of a deck that isn't solid, and is still carried.
+- A rider who moves during a step onto a solid deck falls only while it's beyond an end, and would
+  be beyond that end had the step finished first. If it's still coming inward, it falls when it
+  turns outward or gets to its place. A move that takes over before then can keep it aboard.
 - A rider doesn't flip when its carrier turns around.
 - A held thing can turn about its grip, step away or fall off, but a move of its own is refused.
 - A thing that's picked up keeps its tilt, and takes on its carrier's speed at once. One that steps

@@ -6,14 +6,15 @@ import ./story { Story, nearest_on_deck, seen_from, shore }
 import ./ticks { Tick }
 import ./umpire { Recording }
 
-// What the story last told a thing to do. A landing is measured from the carrier.
-type Course = still | held | moving(shift: Point) | hopping(landing: Point, ticks: Int) | released
+// What the last event left a thing doing. Its moves are added to that, and shift its landing, which
+// is measured from the carrier.
+type Course = still | held | hopping(landing: Point, ticks: Int) | released
 
 // No wave reaches this high.
 const dry_height = 117.0
 
 pub fn check_course(story: Story, recording: Recording, thing: Size) {
-  var course = Course.still, since = 0, turns_until = 0
+  var course = Course.still, since = 0, turns_until = 0, shift = origin, moving_since = 0
   frames = recording.frames
   for now in 0..frames.size - 1 {
     hold = recording.holds[now][thing]
@@ -21,8 +22,8 @@ pub fn check_course(story: Story, recording: Recording, thing: Size) {
       if move.time != now or Int(move.mover) != thing { continue }
       if move.movement is :turns(_) { turns_until = now + 60 }
       if move.movement is :moves(x, y) {
-        course = :moving(point(F64(x), F64(y)) * 10.0)
-        since = now
+        if course is :released { course = :still }
+        (shift, moving_since) = (point(F64(x), F64(y)) * 10.0, now)
       }
     }
 
@@ -36,7 +37,7 @@ pub fn check_course(story: Story, recording: Recording, thing: Size) {
         :lets_go(_) | :falls_off => :released
       }
 
-      since = now
+      (since, shift) = (now, origin)
       turns_until = if course is :hopping(_, ticks) { now + ticks } else { now }
     }
 
@@ -48,19 +49,19 @@ pub fn check_course(story: Story, recording: Recording, thing: Size) {
       expect (next.angle - pose.angle).abs() < 1e-6
     }
 
+    moved = shift * (eased(now + 1 - moving_since) - eased(now - moving_since))
     match course {
       :held => {}  // It's in the hand, which is checked with the hands.
-      :still => expect step.length() < 1e-6
-      :moving(shift) =>
-        expect (step - shift * (eased(elapsed + 1) - eased(elapsed))).length() < 1e-6
+      :still => expect (step - moved).length() < 1e-6
       :hopping(landing, ticks) => {
         // Even the quickest hop adds under a sixtieth of its length to the step that came before.
         if elapsed == 0 {
-          expect step.length()
+          expect (step - moved).length()
             <= last_step.length() + 0.016 * (landing - pose.position).length() + 1e-6
         }
 
         if elapsed >= ticks { expect (pose.position - landing).length() < 1e-6 }
+        course = :hopping(landing + moved, ticks)
       }
       :released => if elapsed == 0 {
         expect step.length() <= last_step.length() + 0.01

@@ -307,10 +307,17 @@ test "a hop onto a deck doesn't count as going beyond its end" {
   expect changes(text)[1..] == ["0.01 s: girl is aboard plank"]
 }
 
-test "a rider whose hop is cut short beyond an end falls only if she moves outward" {
+test "a rider who moves as she hops onto an end falls only if the move leaves the deck" {
   (way, count) = each(("-5 0", 0), ("0 -9", 0), ("1 0", 1), ("-200 0", 1))
   text = jetty.replace("girl at 100", "girl at 160").replace("doll at 100", "doll at 160")
   expect later_changes(text + "at 0.1 girl moves by {way}").size == count
+}
+
+test "a rider whose step and move end beyond a deck has fallen off by then" {
+  (move, time) = each(("by 5 0", "0.6"), ("by 5 0 in 0.4", "0.5"), ("to 45 0", "0.6"))
+  text = jetty.replace("girl at 100", "girl at 160").replace("doll at 100", "doll at 160")
+    + "at 0.1 girl moves {move}\nat {time} girl falls off"
+  expect changes(text)[0].ends_with("it isn't being carried")
 }
 
 test "a deck sheds all its riders once it's over 45 degrees on the stage, whoever tilts it" {

@@ -81,7 +81,16 @@ fn any_scene(seed: u64) -> Text {
 // A flying thing has yet to touch the ground, so its next step is known.
 type State = other | moving(until: Tick) | flying(step: Point) | grounded
 
-type Thing { state: State = :other, barred: List<Size> = [] }
+// The way that a rider would go across its deck, if its step had finished first.
+type Plan { cue: Cue, from: F64, to: F64, step_end: Tick }
+
+fn Plan.at(self, now: Tick) -> F64 {
+  time = min(F64(now - @cue.span.start) / F64(max(@cue.span.end - @cue.span.start, 1)), 1.0)
+  share = if @cue.action is :move(:glides, _) { time } else { time * time * (3.0 - 2.0 * time) }
+  @from + (@to - @from) * share
+}
+
+type Thing { state: State = :other, plan: Plan? = none, barred: List<Size> = [] }
 
 // A tick of the scene, up to just before its cues.
 type Watch { scene: read Scene, now: Tick, before: read Frame, after: read Frame }
@@ -163,15 +172,19 @@ fn Watch.solid_of(self, hold: Hold?) -> Size? {
   if hand is none and @is_solid(carrier) { carrier } else { none }
 }
 
-fn Watch.must_fall(self, thing: Size, state: State) -> Bool {
+fn Watch.must_fall(self, thing: Size, known: Thing) -> Bool {
   deck = @solid_of(@before.holds[thing]) else return false
+  if @is_steep(deck) { return true }
+
+  (:moving(until), some(plan)) = (known.state, known.plan) else return false
   (from, to) = (@before.place_on(deck, thing).x, @after.place_on(deck, thing).x)
-  is_moving = state is :moving(until) and @now <= until
-  @is_steep(deck) or (is_moving and to.abs() > half_width + hair and (to - from) * to > hair)
+  (planned, end) = (plan.at(@now), half_width + hair)
+  is_beyond = min(to, planned) > end or max(to, planned) < -end
+  is_beyond and (@now >= until or (to - from) * to > hair)
 }
 
 fn Watch.check(self, thing: Size, edit known: Thing) {
-  falls = @must_fall(thing, known.state)
+  falls = @must_fall(thing, known)
   if known.state is :flying(_) | :grounded {
     @check_released(thing, known)
   } else {
@@ -179,6 +192,11 @@ fn Watch.check(self, thing: Size, edit known: Thing) {
   }
 
   @follow(thing, falls, edit known)
+}
+
+fn Watch.across(self, hold: Hold?, thing: Size) -> F64 {
+  deck = hold?.carrier else return @after.poses[thing].position.x
+  @after.place_on(deck, thing).x
 }
 
 fn Watch.follow(self, thing: Size, falls: Bool, edit known: Thing) {
@@ -191,17 +209,31 @@ fn Watch.follow(self, thing: Size, falls: Bool, edit known: Thing) {
 
   var hold = @after.holds[thing]
   if hold != @before.holds[thing] {
+    known.plan = none
     known.state = if falls { :flying(step + pull / 2.0) } else { :other }
     if @solid_of(@before.holds[thing]) is some(deck) { known.barred.push(deck) }
   }
 
   for cue in @scene.cues {
     if cue.span.start != @now { continue }
-    if cue.subject == thing and cue.action is :move(_, _) { known.state = :moving(cue.span.end) }
+    if cue.subject == thing and cue.action is :move(_, goal) {
+      from = known.plan?.at(@now) else @across(hold, thing)
+      step_end = known.plan?.step_end else 0
+      (to, until) = match goal {
+        :to(target) => (target.x, cue.span.end)
+        :by(amount) => (from + amount.x, max(cue.span.end, step_end))
+      }
+
+      known.state = :moving(until)
+      known.plan = Plan { cue, from, to, step_end }
+    }
+
     if cue.thing_passed() != thing { continue }
     known.state = if cue.action is :fall_off { :flying(step + pull / 2.0) } else { :other }
     if cue.action is :fall_off and @solid_of(hold) is some(deck) { known.barred.push(deck) }
     hold = if cue.action is :board(carrier) | :put_on(_, carrier) { Hold { carrier } } else { none }
+    landing = @across(hold, thing).clamp(-half_width, half_width)
+    known.plan = Plan { cue, from: landing, to: landing, step_end: max(cue.span.end, @now + 20) }
   }
 
   known.barred.retain(deck => @after.place_on(deck, thing).y > hair - 1.0)

@@ -410,10 +410,9 @@ fn Stage.start_move(edit self, cue: Cue, gait: Gait, goal: Goal) {
   stretch = Stretch { span: cue.span, gait, shift }
   edit course = @motions[cue.subject].course
   course = :traveling(match course {
-    :traveling(travel) if not travel.is_move => Travel.move(stretch)
     :traveling(travel) if goal is :to(_) => travel.then_to(stretch)
     :traveling(travel) => travel.then_by(stretch)
-    :still | :loose(_) => Travel.move(stretch)
+    :still | :loose(_) => Travel.moving(stretch)
   })
 }
 

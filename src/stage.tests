@@ -106,6 +106,17 @@ test "stepping on or off a moving deck changes a rider's speed gradually" {
   expect speeds == [0.0, -4.0, -100.0, -96.0, 0.0]
 }
 
+test "a move to a place takes over from a step, and goes straight there" {
+  text = ferry + "at 1 girl boards turtle\nat 1 girl glides to 0 -20 in 0.1"
+  expect [105, 110, 130].map(time => at(time, text).place("girl")) == ["70 80", "100 80", "100 80"]
+}
+
+test "a slow move by an amount doesn't keep a step or a hop in the air" {
+  (cue, place) = each(("boards turtle", "81 80"), ("hops by 40 0", "61 80"))
+  text = ferry + "at 1 girl {cue}\nat 1.25 girl glides by 20 0 in 5"
+  expect at(150, text).place("girl") == place
+}
+
 test "a step beyond a stride is refused, with its time and distance" {
   expect refusal_of(ferry + "at 0 girl moves to 20 80\nat 1 girl boards turtle") == "not refused"
   expect refusal_of(ferry + "at 0 girl moves to 19.999 80\nat 1.25 girl boards turtle")

@@ -57,49 +57,72 @@ fn Stretch.covered(self, now: Tick) -> Point {
 // A whole number, so that a walk ends with both feet down.
 fn Stretch.paces(self) -> F64 { (@shift.length() / pace_length).ceil() }
 
-// A thing's mark is where it would be with no bounce. Moves are measured from there.
+// A thing's mark is where it would be with no bounce, and with its arrival finished. Moves are
+// measured from the mark, and the thing is back on it at the end.
 pub type Travel {
+  arrival: Stretch? = none,  // This is the way to a landing, after a change of carrier.
+  arrival_end: Tick = 0,     // This is kept even if a move to a place has replaced the arrival.
+  move: Move? = none,
+}
+
+type Move {
   stretch: Stretch,
-  mark_shift: Point = origin,          // The mark goes this far during the stretch.
-  catch_up: Stretch? = none,           // This is added, to get back to the mark after a takeover.
-  pub readonly is_move: Bool = false,  // It was written as a move.
+  mark_shift: Point,          // The mark goes this far during the stretch.
+  catch_up: Stretch? = none,  // This makes up for the move before, which was off its mark.
 }
 
-// The way to a landing, after a change of carrier.
-pub fn Travel.arrival(stretch: Stretch) -> Travel { Travel { stretch } }
-
-pub fn Travel.move(stretch: Stretch) -> Travel {
-  Travel { stretch, mark_shift: stretch.shift, is_move: true }
+pub fn Travel.arriving(stretch: Stretch) -> Travel {
+  Travel { arrival: stretch, arrival_end: stretch.span.end }
 }
 
-// A move to a place takes over. Its shift is measured from the thing, so it needs no catching up.
+pub fn Travel.moving(stretch: Stretch) -> Travel {
+  Travel { move: Move { stretch, mark_shift: stretch.shift } }
+}
+
+// A move to a place takes over. Its shift is measured from the thing, so it goes straight there.
 pub fn Travel.then_to(self, stretch: Stretch) -> Travel {
-  Travel { ..Travel.move(stretch), mark_shift: stretch.shift - @way_to_mark(stretch.span.start) }
+  mark_shift = stretch.shift - @way_to_mark(stretch.span.start)
+  Travel { ..self, arrival: none, move: Move { stretch, mark_shift } }
 }
 
-// A move by an amount takes over. A bounce comes down by the time that either move is to end.
+// A move by an amount takes over, and is added to the arrival. The thing catches up by the time
+// that either move is to end, but a quick move doesn't hurry an arrival.
 pub fn Travel.then_by(self, stretch: Stretch) -> Travel {
-  span = Span { ..stretch.span, end: min(@stretch.span.end, stretch.span.end) }
-  catch_up = Stretch { span, gait: :moves, shift: @way_to_mark(span.start) }
-  Travel { ..Travel.move(stretch), catch_up }
+  Span { start, end } = stretch.span
+  catch_up = @move.map(last => Stretch {
+    span: Span { start, end: max(min(last.stretch.span.end, end), @arrival_end) },
+    gait: :moves,
+    shift: last.way_to_mark(start),
+  })
+
+  Travel { ..self, move: Move { stretch, mark_shift: stretch.shift, catch_up } }
 }
+
+pub fn Travel.has_move(self) -> Bool { @move is not none }
+
+pub fn Travel.end(self) -> Tick { max(@arrival?.span.end else 0, @move?.end() else 0) }
 
 // How far it goes in the tick that ends now.
 pub fn Travel.step(self, now: Tick) -> Point {
-  @stretch.step(now) + (@catch_up?.step(now) else origin)
+  (@arrival?.step(now) else origin) + (@move?.step(now) else origin)
 }
 
-// The thing and its mark end up together, so they're as far apart as their remaining ways.
-fn Travel.way_to_mark(self, now: Tick) -> Point {
-  remaining = @stretch.remaining(now) + (@catch_up?.remaining(now) else origin)
-  remaining - @mark_shift * (1.0 - @stretch.share(now))
+pub fn Travel.way_to_mark(self, now: Tick) -> Point {
+  (@arrival?.remaining(now) else origin) + (@move?.way_to_mark(now) else origin)
 }
-
-pub fn Travel.shift(self) -> Point { @stretch.shift }
-
-pub fn Travel.end(self) -> Tick { @stretch.span.end }
 
 pub fn Travel.leg_angle(self, now: Tick) -> F64 {
-  if @stretch.gait is not :walks or now >= @stretch.span.end { return 0.0 }
-  pace_angle * (pi * @stretch.paces() * @stretch.share(now)).sin()
+  stretch = @move?.stretch else return 0.0
+  if stretch.gait is not :walks or now >= stretch.span.end { return 0.0 }
+  pace_angle * (pi * stretch.paces() * stretch.share(now)).sin()
+}
+
+fn Move.end(self) -> Tick { max(@stretch.span.end, @catch_up?.span.end else 0) }
+
+fn Move.step(self, now: Tick) -> Point { @stretch.step(now) + (@catch_up?.step(now) else origin) }
+
+// The thing and its mark end up together, so they're as far apart as their remaining ways.
+fn Move.way_to_mark(self, now: Tick) -> Point {
+  remaining = @stretch.remaining(now) + (@catch_up?.remaining(now) else origin)
+  remaining - @mark_shift * (1.0 - @stretch.share(now))
 }

@@ -34,12 +34,16 @@ fn Stage.must_fall(self, thing: Size) -> Bool {
   if is_too_steep(deck, pose.angle) { return true }
 
   :traveling(travel) = @motions[thing].course else return false
-  if not travel.is_move or @now > travel.end() { return false }
+  if not travel.has_move() or @now > travel.end() { return false }
 
-  // Every gait keeps to one direction across, so the whole shift says which way this tick went.
   place = on_deck(deck, pose, @figures[thing].pose.position)
-  outward = if place.x > 0.0 { travel.shift().x } else { -travel.shift().x }
-  is_beyond_ends(deck, place) and outward > slack
+  if not is_beyond_ends(deck, place) { return false }
+
+  // The hop of an arrival doesn't count, so its mark has to be beyond that end too. It doesn't fall
+  // on its way inward, since that speed could take it back aboard.
+  mark = place + travel.way_to_mark(@now)
+  is_outward = travel.step(@now).x * place.x > 0.0
+  is_beyond_ends(deck, mark) and mark.x * place.x > 0.0 and (is_outward or @now == travel.end())
 }
 
 // This goes by the last frame, since a thing that's well above a deck may be below it a tick later.

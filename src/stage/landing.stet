@@ -109,7 +109,7 @@ fn Stage.land(edit self, landing: Landing) {
 
   span = Span { start: @now - 1, end: @now }
   way_down = Stretch { span, gait: :glides, shift: crossing.way_down() }
-  @motions[thing].course = :traveling(Travel.arrival(way_down))
+  @motions[thing].course = :traveling(Travel.arriving(way_down))
   @motions[thing].turn = Tween {
     span: Span { start: @now, end: @now + righting_time },
     from: tilt(@motions[thing].previous.angle - @motions[carrier].previous.angle),

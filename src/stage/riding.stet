@@ -40,6 +40,6 @@ fn Stage.settle(edit self, thing: Size, landing: Point, span: Span) {
 
   shift = rotated(landing - pose.position, -frame.angle)
   launch = rotated(velocity, -frame.angle)
-  @motions[thing].course = :traveling(Travel.arrival(Stretch { span, gait: :hops, shift, launch }))
+  @motions[thing].course = :traveling(Travel.arriving(Stretch { span, gait: :hops, shift, launch }))
   @motions[thing].turn = Tween { span, from: tilt(pose.angle - frame.angle), to: 0.0 }
 }

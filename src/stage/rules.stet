@@ -242,7 +242,7 @@ spec fn Stage.has_dealt_with(self, thing: Int, before: Stage) -> Bool {
   if not before.is_on_solid(hold) { return @carriers.holds.get(thing) == some(some(hold)) }
   if @carriers.holds.get(thing) == some(some(hold)) { return not before.sheds(hold.carrier) }
 
-  is_moving = before.motions[thing].course is :traveling(travel) and travel.is_move
+  is_moving = before.motions[thing].course is :traveling(travel) and travel.has_move()
   (before.sheds(hold.carrier) or is_moving)
     and @is_released(thing)
     and @motions[thing].fallen_from.has(hold.carrier)
