@@ -661,3 +661,20 @@ test "a girl who walks back as she boards a raft is left behind" with scenarios 
     expect run_command("- --out picture.svg", input: text) == CommandResult {}
   })
 }
+
+test "a thrown apple bounces off the bank's top or side, even at its corner" with scenarios {
+  (ground, boat, width, landing) =
+    each(("0 504", 600, 300, ""), ("504 900", 440, 100, "1.36 s: apple is aboard boat\n"))
+  text = """
+    ground {ground} at 293
+    {bird_at("0 100")}
+    {dot("apple", "0 100")}
+    cutout boat at {boat} 500
+      deck {width} at 0 solid
+    at 0 bird picks up apple
+    at 0 bird glides by 500 0 in 1
+    at 0.2 bird lets go of apple
+    """
+  stdout = "0 s: apple is held by bird (claw)\n0.2 s: apple is on its own\n{landing}"
+  expect_who(text, CommandResult { stdout })
+}
