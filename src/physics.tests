@@ -74,3 +74,15 @@ test "whatever its draft and the gravity, a floater ends up bobbing with the wav
   draft = (F64(size) + 1.0) * scale
   expect bobbing("gravity {gravity}\nwater blue at 200\ncutout a at 0 190\nfloats {draft}") < 11.0
 }
+
+test "a thing that's released inside the ground slides through it, until it meets another block" {
+  text = "ground 0 100 at 300\ncutout a at 50 320\n"
+  expect after(200, text, point(600.0, 0.0)).position.y == 540.0
+  place = after(200, text + "ground 80 90 at 310", point(600.0, 0.0)).position
+  expect 50.0 < place.x < 80.0 and place.y == 320.0
+}
+
+test "a thing that slides off the ground falls freely from its last frame on top" {
+  pose = after(50, "ground 0 100 at 300\ncutout a at 99.5 300", point(100.0, 0.0))
+  expect (pose.position - point(149.5, 375.0)).length() < 1e-6
+}
