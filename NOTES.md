@@ -22,6 +22,8 @@ None.
 12. With no arm named, a taker who has an empty hand is never refused for a full one.
 13. Where moves end never depends on the bounce of a walk or a hop, or on how far a step had got, and
     nothing jumps when one takes over.
+14. While a thing that was released outside the ground stays released, it's never inside the ground
+    in any frame, and never goes through it between two.
 
 ## Other rules
 - One refused event refuses the whole scene.
@@ -48,7 +50,10 @@ None.
 - Only released things feel gravity. A cutout stays where it's placed, moved or steps off to, even
   in mid-air, and a move takes over from a fall.
 - Released things meet the ground, the water and solid decks, and pass through other cutouts and
-  decks. One that's released inside the ground rests there.
+  decks. One that's released inside the ground rests there. If it slides or floats out, it's then
+  like any other.
+- A released thing bounces off the first face of the ground that its way meets. One that slides off
+  the ground is still level with it in the first frame beyond the edge, and falls as if it weren't.
 - A solid deck that's level with the ground slides past a thing that's already lying there, and lifts
   it only by rising.
 - A thing that lands stops tumbling in that hundredth, and comes upright as the deck sees it.

@@ -1,6 +1,7 @@
 // How a released thing falls or floats. Only its base meets the ground and the water.
 import math { tau }
 import ./geometry { Point, Pose, point, tilt }
+import ./ground
 import ./refusal { slack }
 import ./scene { Cutout, Water, World }
 import ./ticks { Tick, tick_seconds }
@@ -22,10 +23,17 @@ pub const wave_height = 2.5
 pub const wave_length = 120.0
 const wave_period: Tick = 300
 
-// What the ground did to a thing in a tick. Its aim is where it would have got to otherwise.
-pub type Contact = clear | hits(aim: Point) | lies
+// What the ground did to a thing in a tick.
+pub data Contact {
+  touch: Touch = :clear,
+  // It slid off the ground, and would have cut the corner by falling this far.
+  drop_owed: F64 = 0.0,
+}
 
-pub fn Contact.next(self, from: Point, aim: Point, to: Point) -> Contact {
+// A thing's aim is where it would have got to otherwise.
+pub type Touch = clear | hits(aim: Point) | lies
+
+fn Touch.next(self, from: Point, aim: Point, to: Point) -> Touch {
   if aim == to { return :clear }
   if self is not :clear and to.y == from.y { return :lies }
 
@@ -33,23 +41,29 @@ pub fn Contact.next(self, from: Point, aim: Point, to: Point) -> Contact {
   :hits(if aim.y > to.y { aim + point(0.0, 2.0 * slack) } else { aim })
 }
 
-// Moves a thing on by the tick that ends now, and returns its aim.
-pub fn drift(world: World, cutout: Cutout, now: Tick, edit pose: Pose, edit speed: Speed) -> Point {
+// Moves a thing on by the tick that ends now.
+pub fn drift(
+  world: World,
+  cutout: Cutout,
+  now: Tick,
+  edit pose: Pose,
+  edit speed: Speed,
+  edit contact: Contact,
+) {
   (from, velocity) = (pose.position, speed.velocity)
+  pose.position.y += contact.drop_owed
   speed.velocity.y += world.gravity * cutout.weight.pull * tick_seconds
   drag(edit speed, cutout.weight.air_drag, flow: world.wind)
   if world.water is some(water) {
     // A depth from the start of the tick would be stale, and give a floater energy with each bob.
-    midway = from + velocity / 2.0 * tick_seconds
+    midway = pose.position + velocity / 2.0 * tick_seconds
     soak(world, cutout, midway.y - surface(water, midway.x, now), pose.angle, edit speed)
   }
 
   // The mean velocity over the tick makes a free fall an exact parabola.
   pose.position += (velocity + speed.velocity) / 2.0 * tick_seconds
   pose.angle += speed.spin * tick_seconds
-  aim = pose.position
-  meet_ground(world, from, edit pose, edit speed)
-  aim
+  meet_ground(world, from, edit pose, edit speed, edit contact)
 }
 
 fn drag(edit speed: Speed, rate: F64, flow: F64) {
@@ -85,53 +99,31 @@ fn soak(world: World, cutout: Cutout, depth: F64, angle: F64, edit speed: Speed)
   stand_upright(edit speed, angle)
 }
 
-fn meet_ground(world: World, from: Point, edit pose: Pose, edit speed: Speed) {
-  for ground in world.grounds {
-    x = pose.position.x
-    hits_side = (from.x < ground.left <= x) or (x <= ground.right < from.x)
-    if hits_side and from.y > ground.top + slack {
-      pose.position.x = from.x
-      speed.velocity.x *= -bounce
-    }
+fn meet_ground(
+  world: World,
+  from: Point,
+  edit pose: Pose,
+  edit speed: Speed,
+  edit contact: Contact,
+) {
+  aim = pose.position
+  to = ground.stopping_place(world, from, aim)
+  pose.position = to
+  contact = Contact { touch: contact.touch.next(from, aim, to) }
+  if to.x != aim.x { speed.velocity.x *= -bounce }
+  if to.y == aim.y { return }
+
+  // Strong gravity undoes a small rebound before the next frame.
+  rebound = speed.velocity.y * bounce
+  slides = rebound < max(least_bounce, world.gravity * tick_seconds / 2.0)
+
+  // A thing that slides off into the air keeps its speed, and catches up with its fall next tick.
+  if slides and to.y <= from.y + slack and to.x == aim.x and aim.y <= ground.top_at(world, aim.x) {
+    contact.drop_owed = aim.y - to.y
+    return
   }
 
-  // A thing that was released below the top of the ground rests there, and doesn't jump up to it.
-  floor = max(ground_under(world, pose.position.x), from.y)
-  if pose.position.y <= floor { return }
-
-  pose.position.y = floor
-  rebound = speed.velocity.y * bounce
   speed.velocity.y = if rebound < least_bounce { 0.0 } else { -rebound }
   drag(edit speed, ground_drag, flow: 0.0)
   stand_upright(edit speed, pose.angle)
-}
-
-fn ground_under(world: World, x: F64) -> F64 {
-  var top = world.size.y
-  for ground in world.grounds {
-    if ground.left <= x <= ground.right { top = min(top, ground.top) }
-  }
-
-  top
-}
-
-// The share of a straight way that comes before the ground, be that a block's top or its side.
-pub fn share_before_ground(world: World, from: Point, to: Point) -> F64 {
-  var first = share_until(from.y, to.y, max(from.y, world.size.y)) else 1.0
-  for ground in world.grounds {
-    across = share_until(from.x, to.x, from.x.clamp(ground.left, ground.right)) else continue
-    down = share_until(from.y, to.y, max(from.y, ground.top)) else continue
-    share = max(across, down)
-    if ground.left - slack <= from.mix(to, share).x <= ground.right + slack {
-      first = min(first, share)
-    }
-  }
-
-  first
-}
-
-// Returns none if the goal isn't on the way.
-fn share_until(from: F64, to: F64, goal: F64) -> F64? {
-  if goal == from { return 0.0 }
-  if from < goal <= to or to <= goal < from { (goal - from) / (to - from) } else { none }
 }

@@ -4,8 +4,9 @@ import ./script
 fn after(ticks: Tick, text: Str, velocity: Point = point(0.0, 0.0), spin: F64 = 0.0) -> Pose {
   scene = script.parse(text)
   var pose = Pose { position: scene.cutouts[0].start }, speed = Speed { velocity, spin }
+  var contact = Contact {}
   for now in 1..=ticks {
-    _ = drift(scene.world, scene.cutouts[0], now, edit pose, edit speed)
+    drift(scene.world, scene.cutouts[0], now, edit pose, edit speed, edit contact)
   }
 
   pose
@@ -55,9 +56,10 @@ fn bobbing(text: Str) -> F64 {
   scene = script.parse(text)
   var pose = Pose { position: scene.cutouts[0].start }, total = 0.0
   var speed = Speed { velocity: point(0.0, 0.0), spin: 0.0 }
+  var contact = Contact {}
   for now in 1..=1000 + wave_period {
     before = pose.position.y
-    _ = drift(scene.world, scene.cutouts[0], now, edit pose, edit speed)
+    drift(scene.world, scene.cutouts[0], now, edit pose, edit speed, edit contact)
     if now > 1000 { total += (pose.position.y - before).abs() }
   }
 

@@ -3,6 +3,7 @@ import ./carriers { Carriers, Hold, is_in_hand }
 import ./decks { Crossing, check_tilt, is_beyond_ends, is_too_steep, is_well_above, on_deck }
 import ./figure { Figure }
 import ./geometry { Point, Pose, mirrored, origin, point, rotated, tilt }
+import ./ground { share_before_ground }
 import ./physics { Contact }
 import ./refusal { Reason, Refusal, check_reach, slack }
 import ./scene { Arm, Cue, Cutout, Deck, Gait, Goal, Hand, Scene, World, is_in_order }
@@ -34,7 +35,7 @@ pub type Stage {
 type Motion {
   previous: Pose,  // This is where it was a tick ago.
   course: Course = :still,
-  contact: Contact = :clear,
+  contact: Contact = Contact {},
   turn: Tween = Tween.constant(0.0),
   facing: Tween = Tween.constant(1.0),
   hands: List<HandMotion>,
@@ -217,8 +218,14 @@ fn Stage.move_by_itself(edit self, thing: Size) {
   motion.previous = figure.pose
   if @carriers.holds[thing] is none {
     if edit motion.course is :loose(speed) {
-      aim = physics.drift(@world, @cutouts[thing], @now, edit figure.pose, edit speed)
-      motion.contact = motion.contact.next(motion.previous.position, aim, figure.pose.position)
+      physics.drift(
+        @world,
+        @cutouts[thing],
+        @now,
+        edit figure.pose,
+        edit speed,
+        edit motion.contact,
+      )
     }
 
     figure.pose = motion.stepped(figure.pose, 0.0, @now)
@@ -383,7 +390,7 @@ fn Stage.change_carrier(edit self, thing: Size, hold: Hold?) {
   if @hand_holding(thing) is some(hand) and not @is_swinging(hand) { @send_back(hand) }
   @carriers.set(thing, hold) catch _ { fail Reason.would_carry_itself }
   @motions[thing].course = :still
-  @motions[thing].contact = :clear
+  @motions[thing].contact = Contact {}
   @motions[thing].turn = Tween.constant(0.0)
 }
 

@@ -53,9 +53,9 @@ fn Stage.landing_of(self, thing: Size) -> Landing? {
 
   motion = @motions[thing]
   if @carriers.holds[thing] is not none or motion.course is not :loose(_) { return none }
-  if motion.contact is :hits(aim) and @first_deck_met(thing, aim) is some(landing) {
-    ground = physics.share_before_ground(@world, motion.previous.position, aim)
-    if landing.crossing.is_no_later_than(ground) { return landing }
+  if motion.contact.touch is :hits(aim) and @first_deck_met(thing, aim) is some(landing) {
+    share = share_before_ground(@world, motion.previous.position, aim)
+    if landing.crossing.is_no_later_than(share) { return landing }
   }
 
   // Even if the ground has stopped it, a deck may rise through it.

@@ -1,0 +1,91 @@
+// The geometry of the ground, which is the scene's blocks and the stage's foot.
+import ./geometry { Point, point }
+import ./refusal { slack }
+import ./scene { Ground, World }
+
+// A straight way meets the ground after this share of it. The top is that of the block that it
+// meets.
+type Meeting { share: F64, face: Face, top: F64 }
+
+type Face = inside | side | top
+
+// Where the ground leaves a thing that would otherwise go straight to its aim.
+pub fn stopping_place(world: World, from: Point, aim: Point) -> Point {
+  meeting = first_meeting(world, from, aim) else return aim
+  x = match meeting.face {
+    :top => return skid(world, from, aim, meeting)
+    :side => from.x
+    :inside => if meets_wall(world, from, point(aim.x, from.y)) { from.x } else { aim.x }
+  }
+
+  // A thing that was released below the top of the ground rests there, and doesn't jump up to it.
+  point(x, min(aim.y, max(top_at(world, x), from.y)))
+}
+
+// A thing that meets a top goes the rest of its way across at that height, unless a wall stops it.
+fn skid(world: World, from: Point, aim: Point, meeting: Meeting) -> Point {
+  to = point(aim.x, max(meeting.top, from.y))
+  if not meets_wall(world, from, to) { return to }
+  was_over_it = top_at(world, from.x) == meeting.top
+  point(if was_over_it { from.x } else { from.mix(aim, meeting.share).x }, to.y)
+}
+
+// Whether a way that doesn't rise goes into another block, whose top is above the way's end.
+fn meets_wall(world: World, from: Point, to: Point) -> Bool {
+  from.x != to.x and world.grounds.any(ground => {
+    ground.top + slack < to.y and meeting_with(ground, from, to)?.face is some(:side | :top)
+  })
+}
+
+pub fn top_at(world: World, x: F64) -> F64 {
+  var top = world.size.y
+  for ground in world.grounds {
+    if ground.left <= x <= ground.right { top = min(top, ground.top) }
+  }
+
+  top
+}
+
+// The share of a straight way that comes before the ground, be that a block's top or its side.
+pub fn share_before_ground(world: World, from: Point, to: Point) -> F64 {
+  first_meeting(world, from, to)?.share else 1.0
+}
+
+// In a tie, the face that `Face` lists first wins.
+fn first_meeting(world: World, from: Point, to: Point) -> Meeting? {
+  foot = Ground { left: -F64.infinity(), right: F64.infinity(), top: world.size.y }
+  var first = meeting_with(foot, from, to)
+  for ground in world.grounds {
+    meeting = meeting_with(ground, from, to) else continue
+    if first is some(other)
+        and (other.share, Int(other.face)) <= (meeting.share, Int(meeting.face)) {
+      continue
+    }
+
+    first = meeting
+  }
+
+  first
+}
+
+fn meeting_with(ground: Ground, from: Point, to: Point) -> Meeting? {
+  Ground { left, right, top } = ground
+  if (from.x < left and to.x < left) or (from.x > right and to.x > right) { return none }
+  if from.y <= top and to.y <= top { return none }
+
+  enters = share_until(from.x, to.x, from.x.clamp(left, right))
+  if from.mix(to, enters).y > top + slack {
+    return Meeting { share: enters, face: if enters == 0.0 { :inside } else { :side }, top }
+  }
+
+  floor = max(top, from.y)
+  if to.y <= floor { return none }
+  down = share_until(from.y, to.y, floor)
+  leaves = 1.0 - share_until(to.x, from.x, to.x.clamp(left, right))
+  if down <= leaves { Meeting { share: max(enters, down), face: :top, top } } else { none }
+}
+
+// The goal is on the way.
+fn share_until(from: F64, to: F64, goal: F64) -> F64 {
+  if goal == from { 0.0 } else { (goal - from) / (to - from) }
+}
