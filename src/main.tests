@@ -678,3 +678,23 @@ test "a thrown apple bounces off the bank's top or side, even at its corner" wit
   stdout = "0 s: apple is held by bird (claw)\n0.2 s: apple is on its own\n{landing}"
   expect_who(text, CommandResult { stdout })
 }
+
+test "a ball slides off the bank onto a bridge, which takes it to a bear" with scenarios {
+  text = """
+    ground 0 400 at 300
+    cutout bridge at 500 300
+      deck 200 at 0 solid
+    cutout sled at 280 300
+      deck 20 at 0
+    {dot("ball", "280 300")}
+    {catcher("bear", "500 300", reach: 3)}
+    at 0 ball boards sled
+    at 0 sled glides by 100 0 in 0.5
+    at 0.5 ball falls off
+    at 2 bridge moves by 100 0
+    at 3 bear picks up ball
+    """
+  with_tool(() => {
+    expect run_command("- --out picture.svg", input: text) == CommandResult {}
+  })
+}

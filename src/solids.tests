@@ -225,6 +225,14 @@ test "a deck that slides along the ground passes what lies there" {
   expect landings(text).is_empty()
 }
 
+test "a thing that slides off a bank stands at the end of the bridge, however fast it was" {
+  text = dropped("ball", "380 300")
+    + solid("bridge", "500 300", width: 200)
+    + "ground 0 400 at 300\n"
+    + "at 0.1 ball_bird moves by -{each(2, 300)} 0\nat 0.99 ball_bird glides to 380 300 in 0.01"
+  expect landings(text).size == 1 and place_of("ball", 300, text) == "400 300"
+}
+
 const kitchen = """
   cutout pan at 100 400
     deck 80 at 0 solid
