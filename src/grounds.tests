@@ -108,3 +108,63 @@ test "a thrown thing flies freely until it bounces off the first face in its way
   var rng = random.new(seed)
   for _ in 0..50 { Flight(any_throw(edit rng)).check_first_bounce() }
 }
+
+// A bank of two blocks ends this far from 0 0, where a ball starts to slide along it. The side is 1
+// for the right, and -1 for the left.
+type Bank { side: Int, end: Int, speed: F64, gravity: Int }
+
+fn Bank.block(self, near: Int, far: Int, top: Int) -> Text {
+  "ground {min(near * @side, far * @side)} {max(near * @side, far * @side)} at {top}\n"
+}
+
+// Where the ball is in each frame from its release, and what carries it.
+fn Bank.slide(self, more: Str) -> List<(Point, Size?)> {
+  text = @block(-5, 20, 0) + @block(20, @end, 0) + """
+    gravity {@gravity}
+    length 2
+    cutout bird at {-@speed * F64(@side)} 0
+      arm claw tan 1 from 0 0 to 0 0 reach 1
+    cutout ball at {-@speed * F64(@side)} 0
+    at 0 bird picks up ball
+    at 0 bird glides to 0 0 in 0.01
+    at 0.01 bird lets go of ball
+    {more}
+    """
+  var frames = List<(Point, Size?)>()
+  play(script.parse(text), stage => {
+    frames.push((stage.figures[1].pose.position, stage.carriers.holds[1]?.carrier))
+  })
+
+  frames[1..]
+}
+
+test "a sliding thing lands on a level deck just where the ground ends" (seed: u64) {
+  var rng = random.new(seed)
+  for _ in 0..30 {
+    bank = Bank {
+      side: pick(edit rng, [1, -1]),
+      end: 30 + rng.below(40),
+      speed: pick(edit rng, [5.0, 50.0, 5000.0]) * pick(edit rng, [1.0, rng.float()]),
+      gravity: pick(edit rng, [1, 600, 20_000, 1_000_000]),
+    }
+
+    near = bank.end - pick(edit rng, [0, 0, 1, 5, 25])
+    far = bank.end + pick(edit rng, [1, 20, 200])
+    deck = "at {F64((near + far) * bank.side) / 2.0} 0\ndeck {far - near} at 0 solid\n"
+    beyond = pick(edit rng, ["", bank.block(far, 9000, 0), bank.block(far, 9000, -50)])
+    frames = bank.slide("cutout plank {deck}cutout bridge {deck}{beyond}")
+    for now, (unbridged, _) in bank.slide("") {
+      (place, carrier) = frames[now]
+      has_left = unbridged.x.abs() > F64(bank.end)
+      expected = if has_left { point(F64(bank.end * bank.side), 0.0) } else { unbridged }
+      expect (place - expected).length() < hair and carrier == if has_left { 3 } else { none }
+    }
+  }
+}
+
+test "a sliding thing misses a deck that's above the ground, or beyond a gap or a wall" {
+  bank = Bank { side: 1, end: 50, speed: 5.0, gravity: 600 }
+  (place, wall) = each(("150 -0.01", ""), ("160 0", ""), ("151 0", bank.block(50, 51, -9)))
+  frames = bank.slide("cutout bridge at {place}\ndeck 200 at 0 solid\n{wall}")
+  expect frames.all(((_, carrier)) => carrier is none)
+}
