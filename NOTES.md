@@ -55,7 +55,8 @@ None.
 - A released thing bounces off the first face of the ground that its way meets. One that slides off
   the ground is still level with it in the first frame beyond the edge, and falls as if it weren't.
 - A solid deck that's level with the ground slides past a thing that's already lying there, and lifts
-  it only by rising.
+  it only by rising. A thing that's still bouncing as it leaves the ground flies on, and lands where
+  it comes down.
 - A thing that lands stops tumbling in that hundredth, and comes upright as the deck sees it.
 - If several things land in one hundredth, those that have or carry a solid deck go first, in the
   order that they meet theirs. The rest are judged by where those decks end up.

@@ -36,6 +36,13 @@ pub fn Crossing.of(deck: Deck, from: Point, to: Point) -> Crossing? {
   if is_beyond_ends(deck, from.mix(to, share)) { none } else { Crossing { from, to, share } }
 }
 
+// A way that's on the deck after this share of it, and would go down from there.
+pub fn Crossing.at(deck: Deck, from: Point, to: Point, share: F64) -> Crossing? {
+  place = from.mix(to, share)
+  if place.y.abs() > slack or is_beyond_ends(deck, place) { return none }
+  Crossing { from, to, share }
+}
+
 // From its start to where it meets the deck.
 pub fn Crossing.way_down(self) -> Point { point((@to.x - @from.x) * @share, -@from.y) }
 

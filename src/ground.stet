@@ -37,6 +37,33 @@ fn meets_wall(world: World, from: Point, to: Point) -> Bool {
   })
 }
 
+// A level way to this place runs out of ground after this share of it.
+pub data Edge { to: Point, share: F64 }
+
+// Where a thing that slides toward its aim first has no ground under it, unless a wall comes first.
+pub fn edge_reached(world: World, from: Point, aim: Point) -> Edge? {
+  if from.x == aim.x { return none }
+  meeting = try first_meeting(world, from, aim)
+  to = point(aim.x, max(meeting.top, from.y))
+  if meeting.face is not :top or world.size.y <= to.y + slack { return none }
+
+  var x = from.mix(aim, meeting.share).x
+  while world.grounds.first_where(ground => leads_on(ground, x, to)) is some(next) {
+    x = to.x.clamp(next.left, next.right)
+    if x == to.x { return none }
+  }
+
+  if meets_wall(world, from, point(x, to.y)) { return none }
+  Edge { to, share: share_until(from.x, to.x, x) }
+}
+
+// Whether the block fills some of the level way from x to this place, with no gap before it.
+fn leads_on(ground: Ground, x: F64, to: Point) -> Bool {
+  ground.top <= to.y + slack
+    and ground.left - slack <= x <= ground.right + slack
+    and (to.x - to.x.clamp(ground.left, ground.right)).abs() < (to.x - x).abs()
+}
+
 pub fn top_at(world: World, x: F64) -> F64 {
   var top = world.size.y
   for ground in world.grounds {

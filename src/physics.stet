@@ -1,7 +1,7 @@
 // How a released thing falls or floats. Only its base meets the ground and the water.
 import math { tau }
 import ./geometry { Point, Pose, point, tilt }
-import ./ground
+import ./ground { Edge }
 import ./refusal { slack }
 import ./scene { Cutout, Water, World }
 import ./ticks { Tick, tick_seconds }
@@ -26,6 +26,7 @@ const wave_period: Tick = 300
 // What the ground did to a thing in a tick.
 pub data Contact {
   touch: Touch = :clear,
+  edge: Edge? = none,  // It slid to where the ground ends.
   // It slid off the ground, and would have cut the corner by falling this far.
   drop_owed: F64 = 0.0,
 }
@@ -116,6 +117,7 @@ fn meet_ground(
   // Strong gravity undoes a small rebound before the next frame.
   rebound = speed.velocity.y * bounce
   slides = rebound < max(least_bounce, world.gravity * tick_seconds / 2.0)
+  if slides { contact.edge = ground.edge_reached(world, from, aim) }
 
   // A thing that slides off into the air keeps its speed, and catches up with its fall next tick.
   if slides and to.y <= from.y + slack and to.x == aim.x and aim.y <= ground.top_at(world, aim.x) {

@@ -58,6 +58,12 @@ fn Stage.landing_of(self, thing: Size) -> Landing? {
     if landing.crossing.is_no_later_than(share) { return landing }
   }
 
+  if motion.contact.edge is some(edge) and @deck_at_edge(thing, edge) is some(landing) {
+    // A deck that rises may get to it before it gets to the edge.
+    rising = @first_deck_met(thing, edge.to) else return landing
+    return if rising.crossing.is_no_later_than(edge.share) { rising } else { landing }
+  }
+
   // Even if the ground has stopped it, a deck may rise through it.
   @first_deck_met(thing, @figures[thing].pose.position)
 }
@@ -85,6 +91,23 @@ fn Stage.first_deck_met(self, thing: Size, place: Point) -> Landing? {
   }
 
   first
+}
+
+// The deck that's under a sliding thing as the ground ends. A later cutout wins a tie.
+fn Stage.deck_at_edge(self, thing: Size, edge: Edge) -> Landing? {
+  claim if result is some(landing) {
+    landing.thing == thing and @is_open_to(thing, landing.carrier)
+  }
+
+  for carrier in reverse @solids {
+    deck = @deck_of(carrier)
+    from = on_deck(deck, @motions[carrier].previous, @motions[thing].previous.position)
+    to = on_deck(deck, @figures[carrier].pose, edge.to)
+    crossing = Crossing.at(deck, from, to, edge.share) else continue
+    if @may_land(thing, carrier) { return Landing { thing, carrier, crossing } }
+  }
+
+  none
 }
 
 fn Stage.deck_of(self, solid: Size) -> Deck {
