@@ -698,3 +698,17 @@ test "a ball slides off the bank onto a bridge, which takes it to a bear" with s
     expect run_command("- --out picture.svg", input: text) == CommandResult {}
   })
 }
+
+const overwrite_refusal = CommandResult {
+  exit_code: 2,
+  stderr: "carry: --out would overwrite the scene\n",
+}
+
+test "a scene that's piped in isn't replaced by its picture" with scenarios {
+  text = "// A ball rolls by.\n{dot("ball", "100 400")}at 1 ball moves by 100 0\n"
+  with_tool(() => {
+    write_file("my.scene", text)
+    expect run_command("- --out my.scene", input: text) == overwrite_refusal
+    expect read_file("my.scene") == text
+  })
+}

@@ -1,7 +1,7 @@
 #!/bin/sh
 set -e
 
-echo 'cutout ball at 1 2' > scene
+printf 'sky white\ncutout ball at 1 2\n' > scene
 cp scene copy
 ln -s scene symlink
 ln scene hardlink
@@ -18,6 +18,8 @@ is_refused() {
 for out in scene ./scene symlink hardlink; do
   is_refused scene --out "$out"
   is_refused - --out "$out" < scene
+  cat scene | is_refused - --out "$out"
+  { read -r _; is_refused - --out "$out"; } < scene
 done
 
 # Any other file is, whether it's new or not.
