@@ -1,4 +1,6 @@
-import server/scenarios { CommandResult, check_all_or_nothing, read_file, run_command, write_file }
+import server/scenarios {
+  CommandResult, check_all_or_nothing, read_file, read_file_bytes, run_command, write_file,
+}
 
 const ball = """
   title Bat & <ball>
@@ -710,5 +712,46 @@ test "a scene that's piped in isn't replaced by its picture" with scenarios {
     write_file("my.scene", text)
     expect run_command("- --out my.scene", input: text) == overwrite_refusal
     expect read_file("my.scene") == text
+  })
+}
+
+table Sample | text: Str               | is_cutout: Bool {
+  plain      | "cutout ball at 1 2"    | true
+  bare       | "cutout"                | true
+  indented   | " \t cutout\tball"      | true
+  remarked   | "cutout// to do"        | true
+  blank      | ""                      | false
+  comment    | "// cutout ball at 1 2" | false
+  longer     | "cutouts are fun"       | false
+  capital    | "Cutout ball"           | false
+  later      | "title a cutout"        | false
+  markup     | "<title>cutout</title>" | false
+}
+
+type Samples = List<(Sample, Bool)> where it.size <= 4
+
+test "--out replaces another file just if it has no cutout line" (
+  lines: Samples,
+  has_mark: Bool,
+  has_bad_byte: Bool,
+) with scenarios {
+  var contents = List<u8>()
+  if has_mark { contents.extend("\u{feff}") }
+  for (line, is_crlf) in lines {
+    contents.extend(line.text + if is_crlf { "\r\n" } else { "\n" })
+  }
+
+  if has_bad_byte { contents.push(0xff) } else { _ = contents.pop() }
+
+  command = each("-", "ball", "- --who", "ball --at 1")
+  with_tool(() => {
+    write_file("work", contents)
+    result = run_command("{command} --out work", input: ball)
+    if lines.any(((line, _)) => line.is_cutout) {
+      expect result == overwrite_refusal and read_file_bytes("work") == contents
+    } else {
+      expect result == CommandResult {}
+      expect read_file("work") == run_command(command, input: ball).stdout
+    }
   })
 }
