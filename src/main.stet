@@ -21,6 +21,13 @@ Options is cli.Cli {
   scene as "SCENE", out as "-o --out FILE", at as "--at SECONDS"
 }
 
+// A file is only written once it has been searched for a cutout line, and none was found.
+claim before io.save_or_print(out, _) {
+  if out is some(to) { last has_cutout_line(to) returned false }
+}
+
+claim never uses files except [files.read, io.save_or_print]
+
 type WouldOverwriteScene {}
 type AfterTheEnd { end: Tick }
 
@@ -46,10 +53,21 @@ fn read_source(source: Path?, out: Path?) -> List<u8> {
   file.read_all()
 }
 
+// Only a regular file is read, since reading a pipe or a terminal would wait.
+fn has_cutout_line(path: Path) -> Bool {
+  if io.stat(path)?.kind != :file { return false }
+  var found = false
+  io.open(path).each_line(line => { found = found or script.starts_cutout(line) })
+  found
+}
+
 fn run(options: Options) {
   out = options.out?.path()
   scene = script.parse(read_source(options.scene.path(), out).utf8_lossy())
   output = render(scene, options)
+
+  // This comes last, since the file may be written by the same pipeline that sends the scene.
+  if out is some(to) and has_cutout_line(to) { fail WouldOverwriteScene {} }
   io.save_or_print(out, add => add(output))
 }
 

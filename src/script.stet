@@ -35,6 +35,11 @@ pub fn parse(text: Str) -> Scene {
   scene
 }
 
+pub fn starts_cutout(line: [u8]) -> Bool {
+  // The first test saves splitting up the long lines of a picture.
+  line.trim_start().starts_with("cutout") and Words(1, line.utf8_lossy()).eat("cutout")
+}
+
 fn Reader.read_line(edit self, edit words: Words) {
   if words.eat("title") {
     @scene.title = words.rest("a title")

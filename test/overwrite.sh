@@ -26,3 +26,12 @@ done
 "$PROGRAM" - --out picture < scene
 "$PROGRAM" - --out picture < scene
 "$PROGRAM" scene | cmp - picture
+
+# A pipe is written without being read.
+mkfifo pipe
+timeout 20 "$PROGRAM" scene --out pipe &
+timeout 20 cmp pipe picture
+wait $!
+"$PROGRAM" scene --out /dev/stdout | cmp - picture
+"$PROGRAM" scene --out /dev/stdout > printed
+cmp printed picture
