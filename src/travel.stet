@@ -124,5 +124,5 @@ fn Move.step(self, now: Tick) -> Point { @stretch.step(now) + (@catch_up?.step(n
 // The thing and its mark end up together, so they're as far apart as their remaining ways.
 fn Move.way_to_mark(self, now: Tick) -> Point {
   remaining = @stretch.remaining(now) + (@catch_up?.remaining(now) else origin)
-  remaining - @mark_shift * (1.0 - @stretch.share(now))
+  remaining - (@mark_shift - @mark_shift * @stretch.share(now))
 }
