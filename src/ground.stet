@@ -3,15 +3,20 @@ import ./geometry { Point, point }
 import ./refusal { slack }
 import ./scene { Ground, World }
 
-// A straight way meets the ground after this share of it. The top is that of the block that it
-// meets.
-type Meeting { share: F64, face: Face, top: F64 }
+// Where the ground leaves a thing. If the thing went along a top, that may have ended on the way.
+pub data Stop { place: Point, edge: Edge? = none }
+
+// A level way to this place runs out of ground after this share of it.
+pub data Edge { to: Point, share: F64 }
+
+// A straight way meets a block after this share of it.
+type Meeting { share: F64, face: Face, ground: Ground }
 
 type Face = inside | side | top
 
-// Where the ground leaves a thing that would otherwise go straight to its aim.
-pub fn stopping_place(world: World, from: Point, aim: Point) -> Point {
-  meeting = first_meeting(world, from, aim) else return aim
+// Without the ground, the thing would go straight to its aim.
+pub fn stop(world: World, from: Point, aim: Point) -> Stop {
+  meeting = first_meeting(world, from, aim) else return Stop { place: aim }
   x = match meeting.face {
     :top => return skid(world, from, aim, meeting)
     :side => from.x
@@ -19,15 +24,19 @@ pub fn stopping_place(world: World, from: Point, aim: Point) -> Point {
   }
 
   // A thing that was released below the top of the ground rests there, and doesn't jump up to it.
-  point(x, min(aim.y, max(top_at(world, x), from.y)))
+  Stop { place: point(x, min(aim.y, max(top_at(world, x), from.y))) }
 }
 
 // A thing that meets a top goes the rest of its way across at that height, unless a wall stops it.
-fn skid(world: World, from: Point, aim: Point, meeting: Meeting) -> Point {
-  to = point(aim.x, max(meeting.top, from.y))
-  if not meets_wall(world, from, to) { return to }
-  was_over_it = top_at(world, from.x) == meeting.top
-  point(if was_over_it { from.x } else { from.mix(aim, meeting.share).x }, to.y)
+fn skid(world: World, from: Point, aim: Point, meeting: Meeting) -> Stop {
+  var place = point(aim.x, max(meeting.ground.top, from.y))
+  edge = edge_reached(world, meeting.ground, from, place)
+  if meets_wall(world, from, place) {
+    was_over_it = top_at(world, from.x) == meeting.ground.top
+    place.x = if was_over_it { from.x } else { from.mix(aim, meeting.share).x }
+  }
+
+  Stop { place, edge }
 }
 
 // Whether a way that doesn't rise goes into another block, whose top is above the way's end.
@@ -37,23 +46,16 @@ fn meets_wall(world: World, from: Point, to: Point) -> Bool {
   })
 }
 
-// A level way to this place runs out of ground after this share of it.
-pub data Edge { to: Point, share: F64 }
+// Where a way along this block's top first has no ground under it, unless a wall comes first.
+fn edge_reached(world: World, first: Ground, from: Point, to: Point) -> Edge? {
+  if world.size.y <= to.y + slack { return none }
 
-// Where a thing that slides toward its aim first has no ground under it, unless a wall comes first.
-pub fn edge_reached(world: World, from: Point, aim: Point) -> Edge? {
-  if from.x == aim.x { return none }
-  meeting = try first_meeting(world, from, aim)
-  to = point(aim.x, max(meeting.top, from.y))
-  if meeting.face is not :top or world.size.y <= to.y + slack { return none }
-
-  var x = from.mix(aim, meeting.share).x
-  while world.grounds.first_where(ground => leads_on(ground, x, to)) is some(next) {
+  var x = to.x.clamp(first.left, first.right)
+  while x != to.x and world.grounds.first_where(ground => leads_on(ground, x, to)) is some(next) {
     x = to.x.clamp(next.left, next.right)
-    if x == to.x { return none }
   }
 
-  if meets_wall(world, from, point(x, to.y)) { return none }
+  if x == to.x or meets_wall(world, from, point(x, to.y)) { return none }
   Edge { to, share: share_until(from.x, to.x, x) }
 }
 
@@ -102,14 +104,14 @@ fn meeting_with(ground: Ground, from: Point, to: Point) -> Meeting? {
 
   enters = share_until(from.x, to.x, from.x.clamp(left, right))
   if from.mix(to, enters).y > top + slack {
-    return Meeting { share: enters, face: if enters == 0.0 { :inside } else { :side }, top }
+    return Meeting { share: enters, face: if enters == 0.0 { :inside } else { :side }, ground }
   }
 
   floor = max(top, from.y)
   if to.y <= floor { return none }
   down = share_until(from.y, to.y, floor)
   leaves = 1.0 - share_until(to.x, from.x, to.x.clamp(left, right))
-  if down <= leaves { Meeting { share: max(enters, down), face: :top, top } } else { none }
+  if down <= leaves { Meeting { share: max(enters, down), face: :top, ground } } else { none }
 }
 
 // The goal is on the way.

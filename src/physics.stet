@@ -1,7 +1,7 @@
 // How a released thing falls or floats. Only its base meets the ground and the water.
 import math { tau }
 import ./geometry { Point, Pose, point, tilt }
-import ./ground { Edge }
+import ./ground { Edge, Stop }
 import ./refusal { slack }
 import ./scene { Cutout, Water, World }
 import ./ticks { Tick, tick_seconds }
@@ -108,21 +108,22 @@ fn meet_ground(
   edit contact: Contact,
 ) {
   aim = pose.position
-  to = ground.stopping_place(world, from, aim)
+  Stop { place: to, edge } = ground.stop(world, from, aim)
   pose.position = to
   contact = Contact { touch: contact.touch.next(from, aim, to) }
   if to.x != aim.x { speed.velocity.x *= -bounce }
   if to.y == aim.y { return }
 
-  // Strong gravity undoes a small rebound before the next frame.
+  // A thing slides if it has no rebound, or if gravity will undo that before the next frame.
   rebound = speed.velocity.y * bounce
-  slides = rebound < max(least_bounce, world.gravity * tick_seconds / 2.0)
-  if slides { contact.edge = ground.edge_reached(world, from, aim) }
+  if edge is not none and rebound < max(least_bounce, world.gravity * tick_seconds / 2.0) {
+    contact.edge = edge
 
-  // A thing that slides off into the air keeps its speed, and catches up with its fall next tick.
-  if slides and to.y <= from.y + slack and to.x == aim.x and aim.y <= ground.top_at(world, aim.x) {
-    contact.drop_owed = aim.y - to.y
-    return
+    // A thing that slides off into the air keeps its speed, and catches up with its fall next tick.
+    if to.y <= from.y + slack and to.x == aim.x and aim.y <= ground.top_at(world, aim.x) {
+      contact.drop_owed = aim.y - to.y
+      return
+    }
   }
 
   speed.velocity.y = if rebound < least_bounce { 0.0 } else { -rebound }
