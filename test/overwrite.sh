@@ -22,6 +22,19 @@ for out in scene ./scene symlink hardlink; do
   { read -r _; is_refused - --out "$out"; } < scene
 done
 
+# One with no cutout line is still known by its file.
+(
+  mkdir bare && cd bare
+  echo 'sky white' > scene
+  cp scene copy
+  ln -s scene symlink
+  ln scene hardlink
+  for out in scene ./scene symlink hardlink; do
+    is_refused scene --out "$out"
+    is_refused - --out "$out" < scene
+  done
+)
+
 # Any other file is, whether it's new or not.
 "$PROGRAM" - --out picture < scene
 "$PROGRAM" - --out picture < scene
