@@ -97,7 +97,8 @@ None.
   other, the second waits for the first.
 - `--at` and `--who` refuse the same scenes as the animation does. `--who` lists only the net change
   at each time.
-- `--out` looks for a `cutout` line just before it saves, so a mistake in the scene is reported first.
+- `--out` looks for a `cutout` line just before it saves, so a mistake in the scene is reported
+  first.
 - Every number in a scene is within a million of 0, and a size is at least 0.01. An SVG path is only
   checked for its first command and its characters.
 - If a setting other than `ground` is repeated, the last one counts. So does a cutout's last deck,
