@@ -1,11 +1,11 @@
 // Plays generated scenes, and checks each swing's path against what the cues alone call for.
 import random
-import ./figure { Figure }
-import ./geometry { Point, point }
-import ./scene { Cue, Hand, Scene }
-import ./script
-import ./stage { play }
-import ./ticks { Tick, in_seconds }
+import ../figure { Figure }
+import ../geometry { Point, point }
+import ../scene { Cue, Hand, Scene }
+import ../script
+import ../stage { play }
+import ../ticks { Tick, in_seconds }
 
 // README.md has a hand set out this long before its event.
 const notice = 60

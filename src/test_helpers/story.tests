@@ -1,8 +1,8 @@
 // A story for the tests to play, with geometry that's independent of the program's.
-import ./carriers { Hold }
-import ./figure { Figure }
-import ./geometry { Point, Pose, point }
-import ./ticks { Tick }
+import ../carriers { Hold }
+import ../figure { Figure }
+import ../geometry { Point, Pose, point }
+import ../ticks { Tick }
 
 pub type Who = ann | bo | cy | di
 pub type Side = right | left

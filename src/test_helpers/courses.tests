@@ -1,9 +1,9 @@
 // Checks each thing's way through a story, as its carrier sees it.
-import ./carriers { Hold }
-import ./figure { Figure }
-import ./geometry { Point, Pose, origin, point }
+import ../carriers { Hold }
+import ../figure { Figure }
+import ../geometry { Point, Pose, origin, point }
 import ./story { Story, nearest_on_deck, seen_from, shore }
-import ./ticks { Tick }
+import ../ticks { Tick }
 import ./umpire { Recording }
 
 // What the last event left a thing doing. Its moves are added to that, and shift its landing, which

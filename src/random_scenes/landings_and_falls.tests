@@ -1,12 +1,12 @@
 // Plays generated scenes with solid decks, and judges each landing and fall from the frames alone.
 import random
-import ./carriers { Hold }
-import ./geometry { Point, Pose, point }
-import ./scene { Cue, Cutout, Gait, Scene }
-import ./script
-import ./stage { play }
-import ./story { rests_on, seen_from }
-import ./ticks { Tick, in_seconds }
+import ../carriers { Hold }
+import ../geometry { Point, Pose, point }
+import ../scene { Cue, Cutout, Gait, Scene }
+import ../script
+import ../stage { play }
+import ../test_helpers/story { rests_on, seen_from }
+import ../ticks { Tick, in_seconds }
 
 const names: List<Text> = ["raft", "tray", "pea", "shelf", "cart", "bean"]
 const half_width = 60.0

@@ -1,12 +1,12 @@
 // Decides from the pictures alone whether each event of a story should be refused, and why.
-import ./carriers { Hold }
-import ./figure { Figure }
-import ./geometry { Point }
-import ./refusal { Reason, Refusal }
-import ./script
-import ./stage { play }
+import ../carriers { Hold }
+import ../figure { Figure }
+import ../geometry { Point }
+import ../refusal { Reason, Refusal }
+import ../script
+import ../stage { play }
 import ./story { Act, Story, grip, nearest_on_deck, palm, rests_on, shore, shoulder, stride }
-import ./ticks { Tick }
+import ../ticks { Tick }
 
 // Each list has an item for each tick, up to the end or the refusal.
 pub data Recording {

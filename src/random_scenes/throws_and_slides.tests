@@ -1,9 +1,9 @@
 // Throws things among generated blocks of ground, and judges them from the frames alone.
 import random
-import ./geometry { Point, point }
-import ./scene { Ground }
-import ./script
-import ./stage { play }
+import ../geometry { Point, point }
+import ../scene { Ground }
+import ../script
+import ../stage { play }
 
 const hair = 1e-5
 

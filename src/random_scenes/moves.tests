@@ -1,10 +1,10 @@
 // Plays generated moves that take over from a step or each other, and checks where a girl goes.
-import ./geometry { Point, origin, point }
-import ./scene { Gait }
-import ./script
-import ./stage { play }
-import ./story { seen_from }
-import ./ticks { Tick, in_seconds }
+import ../geometry { Point, origin, point }
+import ../scene { Gait }
+import ../script
+import ../stage { play }
+import ../test_helpers/story { seen_from }
+import ../ticks { Tick, in_seconds }
 
 type Delay = Int where 0 <= it <= 40
 type Ticks = Int where 1 <= it <= 90

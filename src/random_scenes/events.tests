@@ -1,14 +1,14 @@
 // Plays generated stories, and checks the rules at every tick with geometry of its own.
 import random
-import ./carriers { Hold }
-import ./courses { check_course }
-import ./figure { Figure }
-import ./geometry { Point, Pose, point }
-import ./story {
+import ../carriers { Hold }
+import ../test_helpers/courses { check_course }
+import ../figure { Figure }
+import ../geometry { Point, Pose, point }
+import ../test_helpers/story {
   Act, Event, Move, Movement, Side, Story, Who, grip, palm, rests_on, seen_from, shoulder,
 }
-import ./ticks { Tick }
-import ./umpire { Recording, judge, record }
+import ../ticks { Tick }
+import ../test_helpers/umpire { Recording, judge, record }
 
 // The event comes halfway through the movement, when that's at its fastest.
 type Beat { mover: Who, movement: Movement, actor: Who, event: Event }
