@@ -1,10 +1,10 @@
-// Scenes with solid decks.
-import ./figure { Figure }
+// Scenes with solid decks, written by hand.
 import ./geometry { Pose, decimal }
 import ./roster { list_changes }
 import ./scene { Gait }
 import ./script
 import ./stage { play, stage_at }
+import ./test_helpers/playing { record_accepted }
 import ./ticks { Tick, in_seconds }
 
 // The lines that `--who` prints, or else the refusal.
@@ -361,16 +361,11 @@ test "a deck that's too steep doesn't empty its owner's hands" {
   expect later_changes(text).is_empty()
 }
 
-fn frames_of(text: Str) -> List<List<Figure>> {
-  var frames = List<List<Figure>>()
-  play(script.parse(text), stage => frames.push(stage.figures))
-  frames
-}
-
 test "a fall is just as if it had been written" {
   (cue, time) = each(("girl walks by 100 0 in 1", "1.44"), ("plank turns to 100 in 1", "1.47"))
   text = jetty + "at 0 plank glides by 90 30 in 3\nat 1 {cue}\n"
-  expect frames_of(text) == frames_of(text.replace(" solid", "") + "at {time} girl falls off")
+  written = text.replace(" solid", "") + "at {time} girl falls off"
+  expect record_accepted(text).frames == record_accepted(written).frames
 }
 
 test "a thing that has just fallen can't step or fall off" {

@@ -1,14 +1,15 @@
-// Plays generated stories, and checks the rules at every tick with geometry of its own.
+// Plays generated stories with every kind of event, and checks the rules at every tick.
 import random
 import ../carriers { Hold }
-import ../test_helpers/courses { check_course }
 import ../figure { Figure }
 import ../geometry { Point, Pose, point }
-import ../test_helpers/story {
-  Act, Event, Move, Movement, Side, Story, Who, grip, palm, rests_on, seen_from, shoulder,
-}
+import ../test_helpers/chance { pick }
+import ../test_helpers/courses { check_course }
+import ../test_helpers/playing { Recording, record }
+import ../test_helpers/reckoning { rests_on, seen_from }
+import ../test_helpers/story { Act, Event, Move, Movement, Side, Story, Who, grip, palm, shoulder }
+import ../test_helpers/umpire { judge }
 import ../ticks { Tick }
-import ../test_helpers/umpire { Recording, judge, record }
 
 // The event comes halfway through the movement, when that's at its fastest.
 type Beat { mover: Who, movement: Movement, actor: Who, event: Event }
@@ -122,7 +123,7 @@ fn check_beats(beats: [Beat]) {
     offer_act(edit story, act)
   }
 
-  recording = record(story)
+  recording = record(story.script())
   check_every_tick(story, recording)
   for act in story.acts {
     (thing, hold) = act.outcome()
@@ -143,8 +144,6 @@ test "a thing that's taken by a turning carrier gets the speed of the hand" {
     Beat { mover: :bo, movement: :turns(2), actor: :bo, event: :picks_up(:di, :right) },
   ])
 }
-
-fn pick<T: Copy>(edit rng: random.Rng, choices: [T]) -> T { choices[rng.below(choices.size)] }
 
 fn any_movement(edit rng: random.Rng) -> Movement {
   (x, y) = (rng.below(7) - 3, rng.below(7) - 3)
@@ -189,12 +188,12 @@ fn crowded_story(seed: u64) -> Story {
 
 test "the rules hold when events come at the same time, or a few ticks apart" (seed: u64) {
   story = crowded_story(seed)
-  check_every_tick(story, record(story))
+  check_every_tick(story, record(story.script()))
 }
 
 // Where everything is in each tick up to this one, if the story has only its first few acts.
 fn poses_until(story: Story, act_count: Size, time: Tick) -> List<List<Pose>> {
-  frames = record(Story { ..story, acts: story.acts[..act_count] }).frames
+  frames = record(Story { ..story, acts: story.acts[..act_count] }.script()).frames
   frames.first_items(time + 1).map(figures => figures.map(figure => figure.pose))
 }
 
@@ -211,13 +210,14 @@ test "giving a thing away moves nothing until the giver has got it for the last 
 // Each story ends with an event that may be refused.
 test "with no arm named, a story plays just as if the first empty one were" (seed: u64) {
   story = crowded_story(seed)
-  holds = record(story).holds.last() else panic("there are no frames")
+  holds = record(story.script()).holds.last() else panic("there are no frames")
   time = max(story.acts.last()?.time else 0, story.moves.last()?.time else 0)
   var rng = random.new(seed)
   for delay in [0, 1, 10, 30, 70] {
     act = any_act(edit rng, time + delay, holds)
     longer = Story { ..story, acts: story.acts + [act] }
-    (named, terse) = (record(longer), record(Story { ..longer, is_terse: true }))
+    named = record(longer.script())
+    terse = record(Story { ..longer, is_terse: true }.script())
     expect terse.frames == named.frames and terse.holds == named.holds
     expect terse.refusal.map(refusal => (refusal.cue.line, refusal.reason))
       == named.refusal.map(refusal => (refusal.cue.line, refusal.reason))
@@ -244,5 +244,5 @@ test "of two things that are to be put on each other, the second waits for the f
   }
 
   expect judge(story) == is_accepted
-  if is_accepted { check_every_tick(story, record(story)) }
+  if is_accepted { check_every_tick(story, record(story.script())) }
 }

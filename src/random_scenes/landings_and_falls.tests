@@ -5,7 +5,9 @@ import ../geometry { Point, Pose, point }
 import ../scene { Cue, Cutout, Gait, Scene }
 import ../script
 import ../stage { play }
-import ../test_helpers/story { rests_on, seen_from }
+import ../test_helpers/chance { pick, with_random_cues }
+import ../test_helpers/playing { record_accepted }
+import ../test_helpers/reckoning { eased, rests_on, seen_from }
 import ../ticks { Tick, in_seconds }
 
 const names: List<Text> = ["raft", "tray", "pea", "shelf", "cart", "bean"]
@@ -13,8 +15,6 @@ const half_width = 60.0
 const deck_y = -5.0
 const ground_y = 250.0
 const hair = 1e-6
-
-fn pick<T: Copy>(edit rng: random.Rng, choices: [T]) -> T { choices[rng.below(choices.size)] }
 
 fn any_place(edit rng: random.Rng) -> Text { "{rng.below(161) - 80} {rng.below(301)}" }
 
@@ -49,33 +49,10 @@ fn any_sentence(edit rng: random.Rng) -> Text {
 
 type Frame { poses: List<Pose>, holds: List<Hold?> }
 
-// Returns none if the scene is refused.
-fn frames_of(scene: Scene) -> List<Frame>? {
-  var frames = List<Frame>()
-  play(scene, stage => {
-    poses = stage.figures.map(figure => figure.pose)
-    frames.push(Frame { poses, holds: stage.carriers.holds })
-  }) catch _ {
-    return none
-  }
-
-  frames
-}
-
-// A cue is left out if it's refused.
 fn any_scene(seed: u64) -> Text {
-  var rng = random.new(seed), time = 0
-  var text = any_cast(edit rng)
-  for _ in 0..60 {
-    next_time = time + pick(edit rng, [0, 0, 1, 5, 20, 40])
-    longer = text + "at {in_seconds(next_time)} {any_sentence(edit rng)}\n"
-    if frames_of(script.parse(longer + "length {in_seconds(next_time + 1)}")) is not none {
-      text = longer
-      time = next_time
-    }
-  }
-
-  text
+  var rng = random.new(seed)
+  cast = any_cast(edit rng)
+  with_random_cues(edit rng, cast, 60, [0, 0, 1, 5, 20, 40], any_sentence)
 }
 
 // A flying thing has yet to touch the ground, so its next step is known.
@@ -86,7 +63,7 @@ type Plan { cue: Cue, from: F64, to: F64, step_end: Tick }
 
 fn Plan.at(self, now: Tick) -> F64 {
   time = min(F64(now - @cue.span.start) / F64(max(@cue.span.end - @cue.span.start, 1)), 1.0)
-  share = if @cue.action is :move(:glides, _) { time } else { time * time * (3.0 - 2.0 * time) }
+  share = if @cue.action is :move(:glides, _) { time } else { eased(time) }
   @from + (@to - @from) * share
 }
 
@@ -249,9 +226,14 @@ fn holds_before_cues(scene: Scene, now: Tick) -> List<Hold?>? {
   holds
 }
 
-fn check_spills(text: Str) {
+fn check_landings_and_falls(text: Str) {
   scene = script.parse(text)
-  frames = frames_of(scene) else panic("the scene is refused")
+  recording = record_accepted(text)
+  frames = List.filled_by(recording.frames.size, now => Frame {
+    poses: recording.frames[now].map(figure => figure.pose),
+    holds: recording.holds[now],
+  })
+
   opening = Frame {
     poses: scene.cutouts.map(cutout => Pose { position: cutout.start }),
     holds: scene.cutouts.map(_ => none),
@@ -267,5 +249,5 @@ fn check_spills(text: Str) {
 }
 
 test "things land and fall just when they should, and nothing else changes a carrier" (seed: u64) {
-  check_spills(any_scene(seed))
+  check_landings_and_falls(any_scene(seed))
 }

@@ -3,7 +3,7 @@ import ../geometry { Point, origin, point }
 import ../scene { Gait }
 import ../script
 import ../stage { play }
-import ../test_helpers/story { seen_from }
+import ../test_helpers/reckoning { eased, seen_from }
 import ../ticks { Tick, in_seconds }
 
 type Delay = Int where 0 <= it <= 40
@@ -80,7 +80,7 @@ fn Opening.plain_place(self, moves: [Move], now: Tick) -> Point {
     start += move.delay
     spent = min(now - start, moves.get(number + 1)?.delay else move.ticks).clamp(0, move.ticks)
     time = F64(spent) / F64(move.ticks)
-    share = if move.gait is :glides { time } else { 3.0 * time.powi(2) - 2.0 * time.powi(3) }
+    share = if move.gait is :glides { time } else { eased(time) }
     place += (if move.is_to { move.point() - place } else { move.point() }) * share
   }
 

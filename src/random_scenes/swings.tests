@@ -5,6 +5,9 @@ import ../geometry { Point, point }
 import ../scene { Cue, Hand, Scene }
 import ../script
 import ../stage { play }
+import ../test_helpers/chance { pick, with_random_cues }
+import ../test_helpers/playing { record_accepted }
+import ../test_helpers/reckoning { eased }
 import ../ticks { Tick, in_seconds }
 
 // README.md has a hand set out this long before its event.
@@ -42,8 +45,6 @@ const events: List<Text> = [
   "ball steps off to 30 0",
 ]
 
-fn pick<T: Copy>(edit rng: random.Rng, choices: [T]) -> T { choices[rng.below(choices.size)] }
-
 fn any_sentence(edit rng: random.Rng) -> Text {
   (x, y) = (rng.below(121) - 60, rng.below(101) - 90)
   duration = in_seconds(pick(edit rng, [1, 10, 20, 20, 50, 90, 200]))
@@ -56,26 +57,9 @@ fn any_sentence(edit rng: random.Rng) -> Text {
   }
 }
 
-// Returns none if the scene is refused.
-fn frames_of(scene: Scene) -> List<List<Figure>>? {
-  var frames = List<List<Figure>>()
-  play(scene, stage => frames.push(stage.figures)) catch _ { return none }
-  frames
-}
-
-// A cue is left out if it's refused.
 fn any_scene(seed: u64) -> Text {
-  var rng = random.new(seed), text: Text = cast, time = 0
-  for _ in 0..40 {
-    next_time = time + pick(edit rng, [0, 0, 0, 1, 5, 10, 20, 40, 70])
-    longer = text + "at {in_seconds(next_time)} {any_sentence(edit rng)}\n"
-    if frames_of(script.parse(longer + "length {in_seconds(next_time + 1)}")) is not none {
-      text = longer
-      time = next_time
-    }
-  }
-
-  text
+  var rng = random.new(seed)
+  with_random_cues(edit rng, cast, 40, [0, 0, 0, 1, 5, 10, 20, 40, 70], any_sentence)
 }
 
 // What a cue has to do with a hand. It's wanted for an event that it takes or gives in.
@@ -122,25 +106,22 @@ fn last_tick_of(swing: Size, parts: [Part], scene: Scene) -> Tick {
   last
 }
 
-fn eased(cue: Cue, now: Tick) -> F64 {
-  share = min(F64(now - cue.span.start) / F64(cue.span.end - cue.span.start), 1.0)
-  3.0 * share.powi(2) - 2.0 * share.powi(3)
-}
-
 // The hand eases along a straight line, from where it was to the swing's point. Turning around can
 // bend its way sideways, but only as fast as the turn goes, and can't move its end.
 fn check_swing(cue: Cue, hand: Hand, to: Point, reach: F64, frames: [List<Figure>]) {
   first = frames[cue.span.start][hand.owner]
+  ticks = F64(cue.span.end - cue.span.start)
   var has_turned = false
   for now in cue.span.start + 1..frames.size {
     (before, figure) = (frames[now - 1][hand.owner], frames[now][hand.owner])
     (found, turn) = (figure.hands[hand.arm], (figure.facing - before.facing).abs())
-    wanted = first.hands[hand.arm].mix(point(to.x * figure.facing, to.y), eased(cue, now))
+    spent = F64(now - cue.span.start)
+    wanted = first.hands[hand.arm].mix(point(to.x * figure.facing, to.y), eased(spent / ticks))
     has_turned = has_turned or turn > 0.0
     expect (found.y - wanted.y).abs() < 1e-6
     if now >= cue.span.end or not has_turned { expect (found.x - wanted.x).abs() < 1e-6 }
 
-    share = eased(cue, now) - eased(cue, now - 1)
+    share = eased(spent / ticks) - eased((spent - 1.0) / ticks)
     expect (found.x - before.hands[hand.arm].x).abs() <= reach * (2.0 * share + turn) + 1e-6
     expect found.length() <= reach + 1e-6
   }
@@ -148,7 +129,7 @@ fn check_swing(cue: Cue, hand: Hand, to: Point, reach: F64, frames: [List<Figure
 
 fn check_swings(text: Str) {
   scene = script.parse(text)
-  frames = frames_of(scene) else panic("the scene is refused")
+  frames = record_accepted(text).frames
   for number, cue in scene.cues {
     :swing(hand, to) = cue.action else continue
     arm = scene.cutouts[hand.owner].arms[hand.arm]

@@ -4,10 +4,9 @@ import ../geometry { Point, point }
 import ../scene { Ground }
 import ../script
 import ../stage { play }
+import ../test_helpers/chance { pick }
 
 const hair = 1e-5
-
-fn pick<T: Copy>(edit rng: random.Rng, choices: [T]) -> T { choices[rng.below(choices.size)] }
 
 // The blocks often adjoin or overlap, and are often level. None covers 0 0.
 fn any_grounds(edit rng: random.Rng) -> Text {

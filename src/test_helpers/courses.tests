@@ -2,9 +2,10 @@
 import ../carriers { Hold }
 import ../figure { Figure }
 import ../geometry { Point, Pose, origin, point }
-import ./story { Story, nearest_on_deck, seen_from, shore }
 import ../ticks { Tick }
-import ./umpire { Recording }
+import ./playing { Recording }
+import ./reckoning { eased, seen_from }
+import ./story { Story, nearest_on_deck, shore }
 
 // What the last event left a thing doing. Its moves are added to that, and shift its landing, which
 // is measured from the carrier.
@@ -49,7 +50,8 @@ pub fn check_course(story: Story, recording: Recording, thing: Size) {
       expect (next.angle - pose.angle).abs() < 1e-6
     }
 
-    moved = shift * (eased(now + 1 - moving_since) - eased(now - moving_since))
+    spent = F64(now - moving_since)  // Every move takes 60 ticks.
+    moved = shift * (eased((spent + 1.0) / 60.0) - eased(spent / 60.0))
     match course {
       :held => {}  // It's in the hand, which is checked with the hands.
       :still => expect (step - moved).length() < 1e-6
@@ -84,10 +86,4 @@ fn relative(figures: [Figure], thing: Size, hold: Hold?) -> Pose {
 fn landing_of(figures: [Figure], thing: Size, hold: Hold?) -> Point {
   carrier = hold?.carrier else return shore
   seen_from(figures[carrier].pose, nearest_on_deck(figures[carrier], figures[thing].pose.position))
-}
-
-// The share of a move of 0.6 s that's done after this many ticks.
-fn eased(ticks: Tick) -> F64 {
-  share = F64(min(ticks, 60)) / 60.0
-  3.0 * share.powi(2) - 2.0 * share.powi(3)
 }

@@ -1,8 +1,9 @@
-// A story for the tests to play, with geometry that's independent of the program's.
+// A story of four cutouts for the tests to play, and where their parts are by the tests' reckoning.
 import ../carriers { Hold }
 import ../figure { Figure }
 import ../geometry { Point, Pose, point }
 import ../ticks { Tick }
+import ./reckoning { seen_from, turned }
 
 pub type Who = ann | bo | cy | di
 pub type Side = right | left
@@ -109,17 +110,10 @@ pub fn Act.outcome(self) -> (Size, Hold?) {
   }
 }
 
-fn turned(offset: Point, degrees: F64) -> Point {
-  (cos, sin) = (degrees.to_radians().cos(), degrees.to_radians().sin())
-  point(offset.x * cos - offset.y * sin, offset.x * sin + offset.y * cos)
-}
-
 // The point is mirrored with the cutout, and the offset from it isn't.
 fn on_stage(figure: Figure, drawn: Point, offset: Point = point(0.0, 0.0)) -> Point {
   figure.pose.position + turned(point(drawn.x * figure.facing, drawn.y) + offset, figure.pose.angle)
 }
-
-pub fn seen_from(pose: Pose, place: Point) -> Point { turned(place - pose.position, -pose.angle) }
 
 pub fn grip(figure: Figure) -> Point { on_stage(figure, point(5.0, -40.0)) }
 
@@ -132,8 +126,4 @@ pub fn palm(figure: Figure, arm: Size) -> Point {
 pub fn nearest_on_deck(figure: Figure, place: Point) -> Point {
   across = seen_from(figure.pose, place).x.clamp(-10.0, 10.0)
   on_stage(figure, point(0.0, -10.0), point(across, 0.0))
-}
-
-pub fn rests_on(holds: [Hold?], thing: Size, base: Size) -> Bool {
-  thing == base or (holds[thing] is some(hold) and rests_on(holds, hold.carrier, base))
 }

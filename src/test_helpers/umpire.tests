@@ -5,15 +5,10 @@ import ../geometry { Point }
 import ../refusal { Reason, Refusal }
 import ../script
 import ../stage { play }
-import ./story { Act, Story, grip, nearest_on_deck, palm, rests_on, shore, shoulder, stride }
 import ../ticks { Tick }
-
-// Each list has an item for each tick, up to the end or the refusal.
-pub data Recording {
-  frames: List<List<Figure>> = [],
-  holds: List<List<Hold?>> = [],
-  refusal: Refusal? = none,
-}
+import ./playing { record }
+import ./reckoning { rests_on }
+import ./story { Act, Story, grip, nearest_on_deck, palm, shore, shoulder, stride }
 
 // The history has the holds after each event so far, with its time.
 type Umpire {
@@ -25,22 +20,9 @@ type Umpire {
 
 const long_ago = -1000
 
-pub fn record(story: Story) -> Recording {
-  scene = script.parse(story.script())
-  var recording = Recording {}
-  play(scene, stage => {
-    recording.frames.push(stage.figures)
-    recording.holds.push(stage.carriers.holds)
-  }) catch refusal {
-    recording.refusal = refusal
-  }
-
-  recording
-}
-
 // Expects the program to agree with the umpire, and returns whether both accept the story.
 pub fn judge(story: Story) -> Bool {
-  recording = record(story)
+  recording = record(story.script())
   first_line = story.script().lines().size - story.acts.size + 1
   var holds: List<Hold?> = List.filled(4, none)
   var umpire = Umpire {
