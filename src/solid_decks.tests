@@ -1,29 +1,11 @@
 // Scenes with solid decks, written by hand.
 import ./geometry { Pose, decimal }
-import ./roster { list_changes }
 import ./scene { Gait }
 import ./script
-import ./stage { play, stage_at }
-import ./test_helpers/playing { record_accepted }
+import ./test_helpers/playing {
+  angle_of, changes, figure_of, last_change, place_of, record_accepted,
+}
 import ./ticks { Tick, in_seconds }
-
-// The lines that `--who` prints, or else the refusal.
-fn changes(text: Str) -> List<Text> {
-  scene = script.parse(text)
-  listing = list_changes(scene) catch refusal { return [refusal.message()] }
-  listing.lines().map(line => copy line)
-}
-
-fn pose_of(name: Str, time: Tick, text: Str) -> Pose {
-  stage = stage_at(script.parse(text), time) else panic("the scene is over by then")
-  thing = stage.cutouts.find_where(cutout => cutout.name == name) else panic("no such cutout")
-  stage.figures[thing].pose
-}
-
-fn place_of(name: Str, time: Tick, text: Str) -> Text {
-  place = pose_of(name, time, text).position
-  "{decimal(place.x)} {decimal(place.y)}"
-}
 
 const yard = """
   cutout cart at 120 400
@@ -92,7 +74,7 @@ test "a thing that's exactly on a deck lands when it goes below it" {
 test "a thing that has landed comes upright on its deck in 0.2 s" {
   text = orchard + "at 0 apple turns by 400\nat 0 cart turns to -20\nat 1.5 apple turns by 0"
   expect landings(text) == ["1.6 s: apple is aboard cart"]
-  expect [160, 170, 180, 250].map(time => decimal(pose_of("apple", time, text).angle))
+  expect [160, 170, 180, 250].map(time => angle_of("apple", time, text))
     == ["400", "370", "340", "340"]
 }
 
@@ -169,7 +151,7 @@ test "a hand still takes a thing that has landed, however lately" {
   text = orchard
     + "cutout cat at 120 290\narm paw tan 1 from 0 0 to 0 0 reach 30\n"
     + "at {in_seconds(time)} cat picks up apple"
-  expect changes(text).last() == "{in_seconds(time)} s: apple is held by cat (paw)"
+  expect last_change(text) == "{in_seconds(time)} s: apple is held by cat (paw)"
 }
 
 test "a handover at full stretch works just as the giver lands" {
@@ -182,7 +164,7 @@ test "a handover at full stretch works just as the giver lands" {
     at 1.58 cat hands fish to dog
 
     """
-  expect changes(text + solid("cart", "120 300")).last() == "1.58 s: fish is held by dog (paw)"
+  expect last_change(text + solid("cart", "120 300")) == "1.58 s: fish is held by dog (paw)"
 }
 
 test "a move at the time of a landing is measured from the deck" {
@@ -311,7 +293,7 @@ test "a hop onto a deck doesn't count as going beyond its end" {
       .replace("plank at 100", "plank at {plank}")
       .replace("at 0 girl boards plank", "at 0 girl glides by 4000 0 in 1")
     + "at 0.01 girl boards plank"
-  expect pose_of("girl", 11, text).position.x > end + 10.0
+  expect figure_of("girl", 11, text).pose.position.x > end + 10.0
   expect changes(text)[1..] == ["0.01 s: girl is aboard plank"]
 }
 

@@ -1,44 +1,25 @@
 import ./geometry { decimal }
 import ./script
-
-fn at(time: Tick, text: Str) -> Stage {
-  stage_at(script.parse(text), time) else panic("the scene is over by then")
-}
-
-fn Stage.number_of(self, name: Str) -> Size {
-  @cutouts.find_where(cutout => cutout.name == name) else panic("there's no such cutout")
-}
-
-fn Stage.figure(self, name: Str) -> Figure { @figures[@number_of(name)] }
-
-fn rounded(place: Point) -> Text { "{decimal(place.x)} {decimal(place.y)}" }
-
-fn Stage.place(self, name: Str) -> Text { rounded(@figure(name).pose.position) }
-
-fn Stage.angle(self, name: Str) -> Text { decimal(@figure(name).pose.angle) }
-
-fn refusal_of(text: Str) -> Text {
-  scene = script.parse(text)
-  play(scene, _ => {}) catch refusal { return refusal.message() }
-  "not refused"
+import ./test_helpers/playing {
+  angle_of, at, figure_of, number_of, place_of, record, refusal_of, rounded,
 }
 
 test "every gait arrives on time, and stays there" {
   text = "cutout a at 10 20\nat 1 a {each(Gait.all).name} {each("to 110 70", "by 100 50")} in 2"
-  expect at(100, text).place("a") == "10 20"
-  expect at(each(300, 500), text).place("a") == "110 70"
+  expect place_of("a", 100, text) == "10 20"
+  expect place_of("a", each(300, 500), text) == "110 70"
 }
 
 test "each gait has its own path" {
   (gait, place) =
     each(("glides", "16 0"), ("moves", "10 0"), ("walks", "10 -2.97"), ("hops", "10 -10.13"))
-  expect at(25, "cutout a at 0 0\nat 0 a {gait} by 64 0 in 1").place("a") == place
+  expect place_of("a", 25, "cutout a at 0 0\nat 0 a {gait} by 64 0 in 1") == place
 }
 
 test "a new movement takes over from where the last had got to" {
   text = "cutout a at 0 0\nat 1 a glides to 50 100 in 1\nat 0 a glides to 100 0 in 2"
-  expect at(100, text).place("a") == "50 0"
-  expect at(150, text).place("a") == "50 50"
+  expect place_of("a", 100, text) == "50 0"
+  expect place_of("a", 150, text) == "50 50"
 }
 
 test "a cutout turns, and turns around, while it moves" {
@@ -49,9 +30,8 @@ test "a cutout turns, and turns around, while it moves" {
     at 0 a turns around in 1
     at 2 a turns around
     """
-  halfway = at(50, text)
-  expect halfway.place("a") == "50 0" and halfway.angle("a") == "45"
-  expect [50, 100, 250].map(time => at(time, text).figure("a").facing) == [0.0, -1.0, 1.0]
+  expect place_of("a", 50, text) == "50 0" and angle_of("a", 50, text) == "45"
+  expect [50, 100, 250].map(time => figure_of("a", time, text).facing) == [0.0, -1.0, 1.0]
 }
 
 const ferry = """
@@ -66,8 +46,8 @@ const ferry = """
 
 test "a rider hops to the nearest point of the deck, with what she carries" {
   text = ferry + "at 1 girl steps aboard turtle"
-  expect at(100, text).place("girl") == "40 80"
-  expect at(150, text).place("girl") == "80 80" and at(150, text).place("bird") == "80 30"
+  expect place_of("girl", 100, text) == "40 80"
+  expect place_of("girl", 150, text) == "80 80" and place_of("bird", 150, text) == "80 30"
 }
 
 test "riders move and turn with their carrier, and walk along its axes" {
@@ -79,21 +59,21 @@ test "riders move and turn with their carrier, and walk along its axes" {
     at 3 girl steps off to 250 110
     at 4 turtle moves by 100 0
     """
-  expect at(200, text).place("bird") == "270 80" and at(200, text).angle("bird") == "90"
-  expect at(300, text).place("girl") == "220 110"
-  expect at(500, text).place("girl") == "250 110" and at(500, text).angle("girl") == "0"
+  expect place_of("bird", 200, text) == "270 80" and angle_of("bird", 200, text) == "90"
+  expect place_of("girl", 300, text) == "220 110"
+  expect place_of("girl", 500, text) == "250 110" and angle_of("girl", 500, text) == "0"
 }
 
 test "a rider goes down with a carrier that dives" {
   text = ferry + "water blue at 110\nat 0 girl boards turtle\nat 1 turtle moves by 0 200"
-  expect at(300, text.replace("at 40 80", "at 40 80\nfloats 5")).place("girl") == "80 280"
+  expect place_of("girl", 300, text.replace("at 40 80", "at 40 80\nfloats 5")) == "80 280"
 }
 
 test "the ground or the water stands a dropped thing upright, even after a turn" {
   below = each("ground 0 100 at 100", "water blue at 100")
   text = ferry + "{below}\nlength 9\nat 1 bird falls off\nat 2 bird turns to 90"
-  expect at(230, text).figure("bird").pose.angle > 20.0
-  expect at(900, text).figure("bird").pose.angle.abs() < 0.01
+  expect figure_of("bird", 230, text).pose.angle > 20.0
+  expect figure_of("bird", 900, text).pose.angle.abs() < 0.01
 }
 
 test "stepping on or off a moving deck changes a rider's speed gradually" {
@@ -108,13 +88,13 @@ test "stepping on or off a moving deck changes a rider's speed gradually" {
 
 test "a move to a place takes over from a step, and goes straight there" {
   text = ferry + "at 1 girl boards turtle\nat 1 girl glides to 0 -20 in 0.1"
-  expect [105, 110, 130].map(time => at(time, text).place("girl")) == ["70 80", "100 80", "100 80"]
+  expect [105, 110, 130].map(time => place_of("girl", time, text)) == ["70 80", "100 80", "100 80"]
 }
 
 test "a slow move by an amount doesn't keep a step or a hop in the air" {
   (cue, place) = each(("boards turtle", "81 80"), ("hops by 40 0", "61 80"))
   text = ferry + "at 1 girl {cue}\nat 1.25 girl glides by 20 0 in 5"
-  expect at(150, text).place("girl") == place
+  expect place_of("girl", 150, text) == place
 }
 
 test "a step beyond a stride is refused, with its time and distance" {
@@ -135,21 +115,18 @@ test "other impossible steps are refused" {
 }
 
 test "a thing that falls off has the speed of every carrier beneath it, and its own" {
-  stage = at(
-    300,
-    ferry + """
-      gravity 100
-      at 0 girl boards turtle
-      at 1 turtle glides by 200 0 in 2
-      at 1 girl glides by 0 -40 in 2
-      at 1 bird glides by 6 0 in 2
-      at 2 bird falls off
-      at 2 turtle moves to 0 0
-      """,
-  )
+  text = ferry + """
+    gravity 100
+    at 0 girl boards turtle
+    at 1 turtle glides by 200 0 in 2
+    at 1 girl glides by 0 -40 in 2
+    at 1 bird glides by 6 0 in 2
+    at 2 bird falls off
+    at 2 turtle moves to 0 0
+    """
 
   // It leaves 183 10 with a velocity of 103 -20, and gravity adds 50 in that second.
-  expect stage.place("bird") == "286 40"
+  expect place_of("bird", 300, text) == "286 40"
 }
 
 const picnic = """
@@ -167,16 +144,16 @@ const picnic = """
 const right_hand = Hand { owner: 0, arm: 0 }
 
 test "a hand eases out to a thing, and brings it back" {
-  stages = [40, 55, 70, 100, 130, 160].map(time => at(time, picnic + "at 1 girl picks up basket"))
-  expect stages.map(stage => rounded(stage.palm_of(right_hand)))
+  (times, text) = ([40, 55, 70, 100, 130, 160], picnic + "at 1 girl picks up basket")
+  expect times.map(time => rounded(at(time, text).palm_of(right_hand)))
     == ["10 70", "14.69 71.56", "25 75", "40 80", "25 75", "10 70"]
-  expect stages.map(stage => stage.place("basket"))
+  expect times.map(time => place_of("basket", time, text))
     == ["40 100", "40 100", "40 100", "40 100", "25 95", "10 90"]
 }
 
 test "a held thing swings across as its carrier turns around, and turns about its grip" {
   text = picnic + "at 0 girl picks up basket\nat 1 girl turns around\nat 2 basket turns to 90"
-  expect at(200, text).place("basket") == "-10 90" and at(300, text).place("basket") == "-30 70"
+  expect place_of("basket", 200, text) == "-10 90" and place_of("basket", 300, text) == "-30 70"
 }
 
 test "a thing that's let go in mid-swing is thrown, and can be caught" {
@@ -188,7 +165,7 @@ test "a thing that's let go in mid-swing is thrown, and can be caught" {
     """
 
   // It leaves 10 50 at 60 a second, so it tops out 18 higher.
-  expect at(210, text).place("apple") == "10 32" and at(400, text).place("apple") == "-10 70"
+  expect place_of("apple", 210, text) == "10 32" and place_of("apple", 400, text) == "-10 70"
 }
 
 test "a swing may be quicker than a hurrying hand" {
@@ -226,9 +203,9 @@ fn meeting(gap: Int) -> Text {
 
 test "two hands meet in between for a handover" {
   text = meeting(120) + "at 0 apple boards basket\nat 2 girl hands basket to bear"
-  expect [140, 170, 200, 260].map(time => at(time, text).place("basket"))
+  expect [140, 170, 200, 260].map(time => place_of("basket", time, text))
     == ["10 90", "30 75", "50 60", "130 100"]
-  expect at(200, text).place("apple") == "45 55"
+  expect place_of("apple", 200, text) == "45 55"
   expect rounded(at(260, text).palm_of(right_hand)) == "10 70"
 }
 
@@ -257,25 +234,25 @@ test "a handover at full stretch works while the two are moving" {
 
 test "a thing can be passed from one hand to the other" {
   text = meeting(0) + "at 2 girl hands basket to girl into left"
-  expect at(200, text).place("basket") == "0 60" and at(300, text).place("basket") == "-10 90"
+  expect place_of("basket", 200, text) == "0 60" and place_of("basket", 300, text) == "-10 90"
 }
 
 test "a thing that's put on a deck goes with it" {
   cues = "at 2 girl puts basket on bear\nat 3 bear moves by 100 0"
-  expect at(200, meeting(60) + cues).place("basket") == "60 60"
-  expect at(400, meeting(60) + cues).place("basket") == "160 60"
+  expect place_of("basket", 200, meeting(60) + cues) == "60 60"
+  expect place_of("basket", 400, meeting(60) + cues) == "160 60"
   expect refusal_of(meeting(61) + cues).ends_with("the distance is 51, and the reach is only 50")
 }
 
 test "legs swing during a walk, and come together after it" {
   text = "cutout a at 0 0\nleg tan 4 from 0 -20 to 0 0\nat 0 a walks by 60 0 in 3"
-  expect [100, 205, 350].map(time => at(time, text).figure("a").leg_angle.round())
+  expect [100, 205, 350].map(time => figure_of("a", time, text).leg_angle.round())
     == [26.0, -26.0, 0.0]
 }
 
 test "turning to an angle doesn't unwind earlier somersaults" {
   text = "cutout a at 0 0\nat 0 a turns by 700\nat 1 a turns to 0\nat 2 a turns to 180"
-  expect [100, 200, 300].map(time => at(time, text).angle("a")) == ["700", "720", "900"]
+  expect [100, 200, 300].map(time => angle_of("a", time, text)) == ["700", "720", "900"]
 }
 
 // The two arms can meet, but only the girl can reach the ball where it lies.
@@ -312,14 +289,13 @@ test "other impossible handovers are refused" {
 // The furthest that the cutout or one of its hands goes in a tick, until the scene ends or is
 // refused.
 fn longest_step(text: Str, name: Str) -> F64 {
-  scene = script.parse(text)
+  thing = number_of(name, script.parse(text).cutouts)
   var longest = 0.0, before = List<Point>()
-  play(scene, stage => {
-    figure = stage.figure(name)
-    points = figure.hands + [figure.pose.position]
+  for figures in record(text).frames {
+    points = figures[thing].hands + [figures[thing].pose.position]
     for i, place in before { longest = max(longest, (points[i] - place).length()) }
     before = points
-  }) catch _ {}
+  }
 
   longest
 }
@@ -364,7 +340,7 @@ test "a thing is put on a deck just when some part of the deck is within reach" 
     at 2 girl puts ball on shelf
     """
   if height <= 50 {
-    expect at(220, text).place("ball").ends_with(" {-height}") and longest_step(text, "ball") < 2.0
+    expect place_of("ball", 220, text).ends_with(" {-height}") and longest_step(text, "ball") < 2.0
   } else {
     expect refusal_of(text).ends_with("the distance is {height}, and the reach is only 50")
   }
@@ -378,7 +354,7 @@ test "a hand doesn't chase a deck that rides on what it holds" {
 
     """
   expect refusal_of(text).ends_with("something would be carrying itself")
-  expect at(180, text + "at 1.8 tray steps off to 0 40 in 0.2").place("ball") == "0 30"
+  expect place_of("ball", 180, text + "at 1.8 tray steps off to 0 40 in 0.2") == "0 30"
 }
 
 test "a putting-down is refused if the hand has no time to get to the deck" {
@@ -418,7 +394,7 @@ test "a handover at full stretch works while the taker is being handed over too"
     at 2 mum hands boy to dad
     """
   expect refusal_of(text) == "not refused"
-  expect at(200, text).place("ball") == "50 0" and at(200, text).place("boy") == "100 0"
+  expect place_of("ball", 200, text) == "50 0" and place_of("boy", 200, text) == "100 0"
 }
 
 test "a hand turns back when the deck that it's making for gets onto what it holds" {
@@ -435,7 +411,7 @@ test "a hand turns back when the deck that it's making for gets onto what it hol
 
 test "a walker who's picked up stops walking" {
   text = playground + "at 0 boy walks by -100 0 in 2\nat 1 girl picks up boy"
-  expect at(each(140..150), text).figure("boy").leg_angle.abs() < 0.01
+  expect figure_of("boy", each(140..150), text).leg_angle.abs() < 0.01
 }
 
 test "however little time a step is given, it takes many frames or the scene is refused" {
@@ -463,7 +439,7 @@ const toss = playground + """
 test "a throw isn't spoiled by a handover that comes after the catch" {
   // The ball leaves 0 20 at about 100 a second, straight up.
   cue = each("", "at 1.7 girl hands ball to boy", "at 1.7 girl puts ball on tray")
-  expect at(145, toss + cue).place("ball") == "0 17.04"
+  expect place_of("ball", 145, toss + cue) == "0 17.04"
 }
 
 test "a handover isn't refused because the taker is about to be handed to the thing" {
@@ -536,8 +512,8 @@ test "a swing that has taken over flips with its owner, as any swing does" {
   // The ball lies at the hand's resting place, so the two swings start from the same spot.
   cues = "at 2 girl swings right to 40 -95 in 1\nat {each("2", "2.2")} girl turns around"
   (time, text) = (each(210, 240, 280), scoop.replace("130 370", "125 360") + cues)
-  expect at(time, text.replace("at 1 girl", "at 2 girl")).place("ball")
-    == at(time, text).place("ball")
+  expect place_of("ball", time, text.replace("at 1 girl", "at 2 girl"))
+    == place_of("ball", time, text)
 }
 
 test "a swing takes over without a jump at any moment of a turn, even edge-on" {
@@ -546,12 +522,12 @@ test "a swing takes over without a jump at any moment of a turn, even edge-on" {
     at 1 girl turns around in 0.2
     at {decimal(F64(start) / 100.0)} girl swings right to 40 -95 in 1
     """
-  (before, after) = (at(start, text).figure("girl"), at(start + 1, text).figure("girl"))
+  (before, after) = (figure_of("girl", start, text), figure_of("girl", start + 1, text))
 
   // The turn itself moves a hand that's 20 to the side of its shoulder.
   turn = 20.0 * (before.facing - after.facing)
   expect (after.hands[0] - before.hands[0]).length() < 0.1 + (if start == 100 { turn } else { 0.0 })
-  expect at(start + 100, text).place("ball") == "60 305"
+  expect place_of("ball", start + 100, text) == "60 305"
 }
 
 test "a hand that's on its way to an event keeps going, and comes back to the swing's point" {
@@ -609,7 +585,7 @@ test "however a hand loses a thing in mid-swing, it goes on as if it still held 
   start = each("1", "1.1", "2")
   held = snatch + "at {start} girl swings right to 40 -95 in 1.2\nat 2.1 girl turns around\n"
   time = each(215, 220, 250, 320)
-  expect at(time, held + "at 2.1 {loss}").figure("girl") == at(time, held).figure("girl")
+  expect figure_of("girl", time, held + "at 2.1 {loss}") == figure_of("girl", time, held)
 }
 
 test "giving a thing away comes before a swing, even if the hand has no way to go" {

@@ -1,12 +1,4 @@
-import ./roster { list_changes }
-import ./script
-
-// The last line that `--who` prints, or else the refusal.
-fn last_change(text: Str) -> Text {
-  scene = script.parse(text)
-  listing = list_changes(scene) catch refusal { return refusal.message() }
-  listing.lines().last() else panic("nothing changes")
-}
+import ./test_helpers/playing { last_change }
 
 const market = """
   ground 0 960 at 400
