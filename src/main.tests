@@ -54,8 +54,7 @@ test "a failure has a message and an exit code, and overwrites nothing" with sce
 
     expect run_command("x --out old.svg")
       == CommandResult { exit_code: 2, stderr: "carry: \"x\": no such file or folder\n" }
-    expect run_command("ball --out ball")
-      == CommandResult { exit_code: 2, stderr: "carry: --out would overwrite the scene\n" }
+    expect run_command("ball --out ball") == overwrite_refusal
     expect read_file("old.svg") == "old" and read_file("ball") == ball
   })
 }
@@ -89,16 +88,18 @@ const relay = """
   """
 
 test "--who lists each change of carrier" with scenarios {
-  with_tool(() => {
-    expect run_command("- --who", input: relay).stdout == """
-      0 s: baton is held by ann (right)
-      0.5 s: bo is aboard cart
-      2 s: baton is held by bo (left)
-      3 s: baton is on its own
+  stdout = """
+    0 s: baton is held by ann (right)
+    0.5 s: bo is aboard cart
+    2 s: baton is held by bo (left)
+    3 s: baton is on its own
 
-      """
-    expect run_command("ball --who --at 1").exit_code == 2
-  })
+    """
+  expect_who(relay, CommandResult { stdout })
+}
+
+test "--who can't be used with --at" with scenarios {
+  with_tool(() => { expect run_command("ball --who --at 1").exit_code == 2 })
 }
 
 test "a handover beyond reach refuses the scene, with its time and distance" with scenarios {
@@ -192,57 +193,47 @@ const scoop = """
 
   """
 
-// It can only take a thing that's within 1 of it, so it shows where the thing has got to.
-fn bird_at(place: Str) -> Text {
-  "cutout bird at {place}\narm claw tan 1 from 0 0 to 0 0 reach 1\n"
-}
-
 test "a swing brings a thing to its place on time, before or after a pick-up" with scenarios {
   (place, swing, time) = each(
     ("140 305", "at 1.2 girl swings right to 40 -95 in 0.2", "1.4"),
     ("134 336", "at 1.2 girl swings right to 40 -95 in 0.4", "1.4"),
     ("140 305", "at 0.7 girl swings right to 40 -95 in 0.2", "1.6"),
   )
-  text = scoop + bird_at(place) + "{swing}\nat {time} bird picks up ball"
-  with_tool(() => {
-    expect run_command("- --who", input: text) == CommandResult {
-      stdout: "1 s: ball is held by girl (right)\n{time} s: ball is held by bird (claw)\n",
-    }
-  })
+  text = scoop + catcher("bird", place, "claw") + "{swing}\nat {time} bird picks up ball"
+  stdout = "1 s: ball is held by girl (right)\n{time} s: ball is held by bird (claw)\n"
+  expect_who(text, CommandResult { stdout })
 }
 
 test "a thing that's scooped up and tossed flies as far as any throw" with scenarios {
-  text = scoop + bird_at("172 170") + """
+  text = scoop + catcher("bird", "172 170", "claw") + """
     at 1 girl swings right to 40 -95 in 0.2
     at 1.1 girl lets go of ball
     at 1.6 bird picks up ball
     """
-  with_tool(() => {
-    expect run_command("- --who", input: text).stdout == """
-      1 s: ball is held by girl (right)
-      1.1 s: ball is on its own
-      1.6 s: ball is held by bird (claw)
+  stdout = """
+    1 s: ball is held by girl (right)
+    1.1 s: ball is on its own
+    1.6 s: ball is held by bird (claw)
 
-      """
-  })
+    """
+  expect_who(text, CommandResult { stdout })
 }
 
 test "a hand can swing a thing as soon as it's handed it" with scenarios {
-  text = scoop + bird_at("160 305") + """
+  text = scoop + catcher("bird", "160 305", "claw") + """
     cutout boy at 200 400
       arm left tan 3 from -10 -60 to -25 -40 reach 50
     at 2 girl hands ball to boy
     at 2 boy swings left to -40 -95 in 0.2
     at 2.2 bird picks up ball
     """
-  with_tool(() => {
-    expect run_command("- --who", input: text).stdout == """
-      1 s: ball is held by girl (right)
-      2 s: ball is held by boy (left)
-      2.2 s: ball is held by bird (claw)
+  stdout = """
+    1 s: ball is held by girl (right)
+    2 s: ball is held by boy (left)
+    2.2 s: ball is held by bird (claw)
 
-      """
-  })
+    """
+  expect_who(text, CommandResult { stdout })
 }
 
 test "a picture shows the follow-through of a throw" with scenarios {
@@ -256,14 +247,10 @@ test "a picture shows the follow-through of a throw" with scenarios {
 }
 
 test "a swing beyond reach is refused, even as it would take over" with scenarios {
-  with_tool(() => {
-    expect run_command("- --who", input: scoop + "at 1 girl swings right to 70 -60 in 0.2")
-      == CommandResult {
-        exit_code: 1,
-        stderr: "carry: line 7: at 1 s, 'girl swings right to 70 -60 in 0.2' is refused: "
-          + "the distance is 60, and the reach is only 50\n",
-      }
-  })
+  text = scoop + "at 1 girl swings right to 70 -60 in 0.2"
+  stderr = "carry: line 7: at 1 s, 'girl swings right to 70 -60 in 0.2' is refused: "
+    + "the distance is 60, and the reach is only 50\n"
+  expect_who(text, CommandResult { exit_code: 1, stderr })
 }
 
 fn expect_who(text: Str, result: CommandResult) {
@@ -272,16 +259,13 @@ fn expect_who(text: Str, result: CommandResult) {
 
 test "an apple lands on a cart, which takes it to a mouse" with scenarios {
   text = """
-    cutout bird at 100 200
-      arm claw tan 1 from 0 0 to 0 0 reach 1
-    cutout apple at 100 200
-      circle red 0 -8 8
+    {catcher("bird", "100 200", "claw")}
+    {dot("apple", "100 200")}
     cutout branch at 100 250
       deck 80 at 0
     cutout cart at 120 320
       deck 80 at -20 solid
-    cutout mouse at 300 300
-      arm paw tan 1 from 0 0 to 0 0 reach 1
+    {catcher("mouse", "300 300")}
     at 0 bird picks up apple
     at 1 bird lets go of apple
     at 2 cart moves by 200 0 in 1
@@ -300,10 +284,8 @@ test "an apple lands on a cart, which takes it to a mouse" with scenarios {
 test "a very fast thing lands on the first deck in its way" with scenarios {
   text = """
     gravity 1000000
-    cutout bird at 100 100
-      arm claw tan 1 from 0 0 to 0 0 reach 1
-    cutout apple at 100 100
-      circle red 0 -8 8
+    {catcher("bird", "100 100", "claw")}
+    {dot("apple", "100 100")}
     cutout ledge at 150 170
       deck 80 at 0 solid
     cutout table at 100 250
@@ -314,8 +296,7 @@ test "a very fast thing lands on the first deck in its way" with scenarios {
       deck 40 at 0 solid
     cutout stool at 100 280
       deck 80 at 0 solid
-    cutout mouse at 100 200
-      arm paw tan 1 from 0 0 to 0 0 reach 1
+    {catcher("mouse", "100 200")}
     at 0 bird picks up apple
     at 1 bird lets go of apple
     at 2 mouse picks up apple
@@ -333,15 +314,12 @@ test "a very fast thing lands on the first deck in its way" with scenarios {
 test "a turtle that surfaces lifts a floating basket" with scenarios {
   text = """
     water blue at 380
-    cutout bird at 300 380
-      arm claw tan 1 from 0 0 to 0 0 reach 1
-    cutout basket at 300 380
-      circle red 0 -8 8
+    {catcher("bird", "300 380", "claw")}
+    {dot("basket", "300 380")}
       floats 9
     cutout turtle at 310 480
       deck 44 at -38 solid
-    cutout bear at 500 356
-      arm paw tan 1 from 0 0 to 0 0 reach 1
+    {catcher("bear", "500 356")}
     at 0 bird picks up basket
     at 1 bird lets go of basket
     at 4 turtle glides to 310 394 in 0.4
@@ -364,10 +342,8 @@ test "a girl walks off a plank, and lands in a boat" with scenarios {
       deck 81 at -20 solid
     cutout boat at 200 420
       deck 100 at -20 solid
-    cutout girl at 100 300
-      circle red 0 -8 8
-    cutout bear at 198.7 400
-      arm paw tan 1 from 0 0 to 0 0 reach 1
+    {dot("girl", "100 300")}
+    {catcher("bear", "198.7 400")}
     at 0 girl boards plank
     at 1 girl glides by 100 0 in 1
     at 3 bear picks up girl
@@ -388,8 +364,7 @@ test "a basket spills its apple into a bowl" with scenarios {
       deck 20 at -14 solid
     cutout bowl at 120 400
       deck 100 at 0 solid
-    cutout apple at 100 286
-      circle red 0 -8 8
+    {dot("apple", "100 286")}
     at 0 apple boards basket
     at 1 basket turns to 100 in 1
     """
@@ -410,10 +385,8 @@ test "a tossed pancake comes back to its pan, and a dropped one doesn't" with sc
       deck 40 at 0 solid
     cutout plate at 60 469
       deck 60 at 0 solid
-    cutout pancake at 60 400
-      circle red 0 -8 8
-    cutout pea at 150 400
-      circle red 0 -8 8
+    {dot("pancake", "60 400")}
+    {dot("pea", "150 400")}
     at 0 pancake boards pan
     at 0 pea boards pan
     at 1 pan glides by 0 -31 in 0.1
@@ -480,12 +453,10 @@ const girl = """
 
   """
 
-fn trinket(name: Str, place: Str) -> Text { "cutout {name} at {place}\ncircle gold 0 -5 5\n" }
-
 const fruit_stall = girl
-  + trinket("apple", "120 370")
-  + trinket("pear", "80 370")
-  + trinket("plum", "100 380")
+  + dot("apple", "120 370")
+  + dot("pear", "80 370")
+  + dot("plum", "100 380")
   + "at 1 girl picks up apple\n"
 
 test "a girl picks up a second fruit with her other hand" with scenarios {
@@ -498,8 +469,8 @@ test "a girl with a basket is handed a ball" with scenarios {
     cutout boy at 180 400
       circle blue 0 -40 20
       arm paw tan 4 from -10 -60 to -25 -40 reach 60
-    {trinket("basket", "120 370")}
-    {trinket("ball", "170 370")}
+    {dot("basket", "120 370")}
+    {dot("ball", "170 370")}
     at 0 girl picks up basket
     at 0 boy picks up ball
     at 2 boy hands ball to girl
@@ -530,7 +501,7 @@ test "a hand that has let go takes the next thing" with scenarios {
 }
 
 test "a girl hands a ball to herself" with scenarios {
-  text = girl + trinket("ball", "120 370") + "at 1 girl picks up ball\nat 3 girl hands ball to girl"
+  text = girl + dot("ball", "120 370") + "at 1 girl picks up ball\nat 3 girl hands ball to girl"
   stdout = "1 s: ball is held by girl (right)\n3 s: ball is held by girl (left)\n"
   expect_who(text, CommandResult { stdout })
 }
@@ -554,8 +525,8 @@ test "an octopus doesn't try its third arm when its second is too short" with sc
       arm one purple 4 from 0 -30 to 20 -10 reach 60
       arm two purple 4 from 0 -30 to 0 -10 reach 40
       arm three purple 4 from 0 -30 to -20 -10 reach 90
-    {trinket("shell", "120 370")}
-    {trinket("pearl", "130 410")}
+    {dot("shell", "120 370")}
+    {dot("pearl", "130 410")}
     at 1 octopus picks up shell
     at 2 octopus picks up pearl
     """
@@ -572,7 +543,7 @@ test "a rug slides past an apple that's lying on the ground" with scenarios {
       rectangle red -30 0 60 2
       deck 60 at 0 solid
     {girl}
-    {trinket("apple", "120 370")}
+    {dot("apple", "120 370")}
     at 0 girl picks up apple
     at 1 girl lets go of apple
     at 3 rug moves by 200 0 in 1
@@ -584,8 +555,8 @@ test "a rug slides past an apple that's lying on the ground" with scenarios {
 fn dot(name: Str, place: Str) -> Text { "cutout {name} at {place}\ncircle red 0 -8 8\n" }
 
 // It can only take a thing that's close by, so it shows where the thing has got to.
-fn catcher(name: Str, place: Str, reach: Int = 1) -> Text {
-  "cutout {name} at {place}\narm paw tan 1 from 0 0 to 0 0 reach {reach}\n"
+fn catcher(name: Str, place: Str, arm: Str = "paw", reach: Int = 1) -> Text {
+  "cutout {name} at {place}\narm {arm} tan 1 from 0 0 to 0 0 reach {reach}\n"
 }
 
 test "level walks and hops that take over from each other end on the floor" with scenarios {
@@ -669,7 +640,7 @@ test "a thrown apple bounces off the bank's top or side, even at its corner" wit
     each(("0 504", 600, 300, ""), ("504 900", 440, 100, "1.36 s: apple is aboard boat\n"))
   text = """
     ground {ground} at 293
-    {bird_at("0 100")}
+    {catcher("bird", "0 100", "claw")}
     {dot("apple", "0 100")}
     cutout boat at {boat} 500
       deck {width} at 0 solid
