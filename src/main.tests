@@ -13,6 +13,23 @@ const ball = """
   at 1 ball glides by 100 0 in 1
   """
 
+fn with_tool(steps: fn()) {
+  scenarios.run(main, autostart: false, files: [("ball", ball), ("old.svg", "old")], steps)
+}
+
+fn expect_who(text: Str, result: CommandResult) {
+  with_tool(() => { expect run_command("- --who", input: text) == result })
+}
+
+fn dot(name: Str, place: Str) -> Text { "cutout {name} at {place}\ncircle red 0 -8 8\n" }
+
+// It can only take a thing that's close by, so it shows where the thing has got to.
+fn catcher(name: Str, place: Str, arm: Str = "paw", reach: Int = 1) -> Text {
+  "cutout {name} at {place}\narm {arm} tan 1 from 0 0 to 0 0 reach {reach}\n"
+}
+
+// --- Pictures ---
+
 const ball_glide = """
   <animateTransform attributeName="transform" type="translate" dur="4s" repeatCount="indefinite" keyTimes="0;0.25;0.5;1" values="20,30;20,30;120,30;120,30"/>
   """
@@ -33,16 +50,43 @@ const ball_picture = """
 
   """
 
-fn with_tool(steps: fn()) {
-  scenarios.run(main, autostart: false, files: [("ball", ball), ("old.svg", "old")], steps)
-}
-
 test "a picture is printed or saved" with scenarios {
   with_tool(() => {
     expect run_command("-", input: ball) == CommandResult { stdout: ball_picture }
     expect run_command("ball -o new.svg") == CommandResult {}
     expect read_file("new.svg") == ball_picture
   })
+}
+
+test "--at draws any moment of the scene" with scenarios {
+  with_tool(() => {
+    expect run_command("ball --at 1.5").stdout
+      == ball_picture.replace(ball_glide, "").replace("20,30", "70,30")
+    expect run_command("ball --at 4.01")
+      == CommandResult { exit_code: 2, stderr: "carry: the scene is over at 4 s\n" }
+  })
+}
+
+test "water is drawn in front of what's written above it" with scenarios {
+  with_tool(() => {
+    picture = run_command("-", input: "cutout fish at 0 0\nwater blue at 9\ncutout bank at 0 0")
+    (behind, in_front) = picture.stdout.cut_text("#0000ff")
+    expect behind.contains("fish") and in_front is some(rest) and rest.contains("bank")
+  })
+}
+
+test "the waves start again when the scene does" with scenarios {
+  with_tool(() => {
+    picture = run_command("-", input: "length 4.5\nwater blue at 9").stdout
+    expect picture.count("dur=") == 1 and picture.contains("dur=\"4.5s\"")
+  })
+}
+
+// --- Saving with --out ---
+
+const overwrite_refusal = CommandResult {
+  exit_code: 2,
+  stderr: "carry: --out would overwrite the scene\n",
 }
 
 test "a failure has a message and an exit code, and overwrites nothing" with scenarios {
@@ -63,14 +107,57 @@ test "a picture is never half saved" with scenarios {
   with_tool(() => check_all_or_nothing("ball --out old.svg"))
 }
 
-test "--at draws any moment of the scene" with scenarios {
+test "a scene that's piped in isn't replaced by its picture" with scenarios {
+  text = "// A ball rolls by.\n{dot("ball", "100 400")}at 1 ball moves by 100 0\n"
   with_tool(() => {
-    expect run_command("ball --at 1.5").stdout
-      == ball_picture.replace(ball_glide, "").replace("20,30", "70,30")
-    expect run_command("ball --at 4.01")
-      == CommandResult { exit_code: 2, stderr: "carry: the scene is over at 4 s\n" }
+    write_file("my.scene", text)
+    expect run_command("- --out my.scene", input: text) == overwrite_refusal
+    expect read_file("my.scene") == text
   })
 }
+
+table Sample | text: Str               | is_cutout: Bool {
+  plain      | "cutout ball at 1 2"    | true
+  bare       | "cutout"                | true
+  indented   | " \t cutout\tball"      | true
+  remarked   | "cutout// to do"        | true
+  blank      | ""                      | false
+  comment    | "// cutout ball at 1 2" | false
+  longer     | "cutouts are fun"       | false
+  capital    | "Cutout ball"           | false
+  later      | "title a cutout"        | false
+  markup     | "<title>cutout</title>" | false
+}
+
+type Samples = List<(Sample, Bool)> where it.size <= 4
+
+test "--out replaces another file just if it has no cutout line" (
+  lines: Samples,
+  has_mark: Bool,
+  has_bad_byte: Bool,
+) with scenarios {
+  var contents = List<u8>()
+  if has_mark { contents.extend("\u{feff}") }
+  for (line, is_crlf) in lines {
+    contents.extend(line.text + if is_crlf { "\r\n" } else { "\n" })
+  }
+
+  if has_bad_byte { contents.push(0xff) } else { _ = contents.pop() }
+
+  command = each("-", "ball", "- --who", "ball --at 1")
+  with_tool(() => {
+    write_file("work", contents)
+    result = run_command("{command} --out work", input: ball)
+    if lines.any(((line, _)) => line.is_cutout) {
+      expect result == overwrite_refusal and read_file_bytes("work") == contents
+    } else {
+      expect result == CommandResult {}
+      expect read_file("work") == run_command(command, input: ball).stdout
+    }
+  })
+}
+
+// --- Listing with --who, and refusals ---
 
 const relay = """
   cutout ann at 0 0
@@ -113,13 +200,7 @@ test "a handover beyond reach refuses the scene, with its time and distance" wit
   })
 }
 
-test "water is drawn in front of what's written above it" with scenarios {
-  with_tool(() => {
-    picture = run_command("-", input: "cutout fish at 0 0\nwater blue at 9\ncutout bank at 0 0")
-    (behind, in_front) = picture.stdout.cut_text("#0000ff")
-    expect behind.contains("fish") and in_front is some(rest) and rest.contains("bank")
-  })
-}
+// --- The examples ---
 
 const turtle: [u8] = embed "../examples/turtle.scene"
 
@@ -176,12 +257,99 @@ test "the windfall example tells its story" with scenarios {
   })
 }
 
-test "the waves start again when the scene does" with scenarios {
-  with_tool(() => {
-    picture = run_command("-", input: "length 4.5\nwater blue at 9").stdout
-    expect picture.count("dur=") == 1 and picture.contains("dur=\"4.5s\"")
-  })
+// --- Choosing a hand ---
+
+const girl = """
+  cutout girl at 100 400
+    circle red 0 -40 20
+    arm right tan 4 from 10 -60 to 25 -40 reach 60
+    arm left tan 4 from -10 -60 to -25 -40 reach 60
+
+  """
+
+const fruit_stall = girl
+  + dot("apple", "120 370")
+  + dot("pear", "80 370")
+  + dot("plum", "100 380")
+  + "at 1 girl picks up apple\n"
+
+test "a girl picks up a second fruit with her other hand" with scenarios {
+  stdout = "1 s: apple is held by girl (right)\n2 s: pear is held by girl (left)\n"
+  expect_who(fruit_stall + "at 2 girl picks up pear", CommandResult { stdout })
 }
+
+test "a girl with a basket is handed a ball" with scenarios {
+  text = girl + """
+    cutout boy at 180 400
+      circle blue 0 -40 20
+      arm paw tan 4 from -10 -60 to -25 -40 reach 60
+    {dot("basket", "120 370")}
+    {dot("ball", "170 370")}
+    at 0 girl picks up basket
+    at 0 boy picks up ball
+    at 2 boy hands ball to girl
+    """
+  stdout = """
+    0 s: basket is held by girl (right)
+    0 s: ball is held by boy (paw)
+    2 s: ball is held by girl (left)
+
+    """
+  expect_who(text, CommandResult { stdout })
+}
+
+test "a hand that has let go takes the next thing" with scenarios {
+  text = fruit_stall + """
+    at 2 girl picks up pear
+    at 3 girl lets go of apple
+    at 5 girl picks up plum
+    """
+  stdout = """
+    1 s: apple is held by girl (right)
+    2 s: pear is held by girl (left)
+    3 s: apple is on its own
+    5 s: plum is held by girl (right)
+
+    """
+  expect_who(text, CommandResult { stdout })
+}
+
+test "a girl hands a ball to herself" with scenarios {
+  text = girl + dot("ball", "120 370") + "at 1 girl picks up ball\nat 3 girl hands ball to girl"
+  stdout = "1 s: ball is held by girl (right)\n3 s: ball is held by girl (left)\n"
+  expect_who(text, CommandResult { stdout })
+}
+
+test "a third fruit is refused, since no hand is free" with scenarios {
+  text = fruit_stall + "at 2 girl picks up pear\nat 3 girl picks up plum"
+  stderr = "carry: line 13: at 3 s, 'girl picks up plum' is refused: no hand is free\n"
+  expect_who(text, CommandResult { exit_code: 1, stderr })
+}
+
+test "a full hand that's named is still refused" with scenarios {
+  text = fruit_stall + "at 2 girl picks up pear with right"
+  stderr = "carry: line 12: at 2 s, 'girl picks up pear with right' is refused: that hand is full\n"
+  expect_who(text, CommandResult { exit_code: 1, stderr })
+}
+
+test "an octopus doesn't try its third arm when its second is too short" with scenarios {
+  text = """
+    cutout octopus at 100 400
+      circle purple 0 -30 20
+      arm one purple 4 from 0 -30 to 20 -10 reach 60
+      arm two purple 4 from 0 -30 to 0 -10 reach 40
+      arm three purple 4 from 0 -30 to -20 -10 reach 90
+    {dot("shell", "120 370")}
+    {dot("pearl", "130 410")}
+    at 1 octopus picks up shell
+    at 2 octopus picks up pearl
+    """
+  stderr = "carry: line 13: at 2 s, 'octopus picks up pearl' is refused: "
+    + "the distance is 50, and the reach is only 40\n"
+  expect_who(text, CommandResult { exit_code: 1, stderr })
+}
+
+// --- Swings ---
 
 const scoop = """
   length 4
@@ -253,9 +421,85 @@ test "a swing beyond reach is refused, even as it would take over" with scenario
   expect_who(text, CommandResult { exit_code: 1, stderr })
 }
 
-fn expect_who(text: Str, result: CommandResult) {
-  with_tool(() => { expect run_command("- --who", input: text) == result })
+// --- Steps and moves ---
+
+test "level walks and hops that take over from each other end on the floor" with scenarios {
+  text = """
+    {dot("girl", "100 400")}
+    {dot("frog", "100 300")}
+    {catcher("bear", "291.07 400")}
+    {catcher("wolf", "379.2 300")}
+    at 0 girl walks by 70 0 in 1.3
+    at 1 girl walks by 70 0 in 1.3
+    at 2 girl walks by 70 0 in 1.3
+    at 2 frog hops by 100 0
+    at 2.4 frog hops by 100 0
+    at 2.8 frog hops by 100 0
+    at 4 bear picks up girl
+    at 5 wolf picks up frog
+    """
+  stdout = "4 s: girl is held by bear (paw)\n5 s: frog is held by wolf (paw)\n"
+  expect_who(text, CommandResult { stdout })
 }
+
+test "a walk during a step on or off a deck is measured from the step's landing" with scenarios {
+  text = """
+    cutout cart at 120 400
+      deck 80 at -20
+    {dot("girl", "100 400")}
+    {dot("boy", "150 380")}
+    {catcher("bear", "110 380")}
+    {catcher("wolf", "230 400")}
+    at 0 boy boards cart
+    at 1 girl boards cart
+    at 1.2 girl walks by 10 0
+    at 2 boy steps off to 180 400
+    at 2.2 boy walks by 50 0
+    at 3 bear picks up girl
+    at 4 wolf picks up boy
+    """
+  stdout = """
+    0 s: boy is aboard cart
+    1 s: girl is aboard cart
+    2 s: boy is on its own
+    3 s: girl is held by bear (paw)
+    4 s: boy is held by wolf (paw)
+
+    """
+  expect_who(text, CommandResult { stdout })
+}
+
+const mooring = """
+  cutout raft at 200 400
+    deck 80 at 0 solid
+  {dot("girl", "110 380")}
+  at 1 girl boards raft
+
+  """
+
+test "a girl who walks as she boards a raft from afar ends up on it" with scenarios {
+  text = mooring + catcher("bear", "270 400") + """
+    at 1 girl walks by 10 0
+    at 2 raft moves by 100 0
+    at 3 bear picks up girl
+    """
+  stdout = "1 s: girl is aboard raft\n3 s: girl is held by bear (paw)\n"
+  expect_who(text, CommandResult { stdout })
+}
+
+test "a girl who walks back as she boards a raft is left behind" with scenarios {
+  text = mooring + catcher("bear", "130 480", reach: 70) + """
+    ground 0 960 at 450
+    at 1.1 girl walks by -10 0
+    at 3 raft moves by 300 0
+    at 5 bear picks up girl
+    """
+  with_tool(() => {
+    expect run_command("- --out picture.svg", input: text) == CommandResult {}
+  })
+}
+
+// --- Solid decks ---
 
 test "an apple lands on a cart, which takes it to a mouse" with scenarios {
   text = """
@@ -445,95 +689,7 @@ test "a cart that's too steep can't be boarded" with scenarios {
   expect_who(text, CommandResult { exit_code: 1, stderr })
 }
 
-const girl = """
-  cutout girl at 100 400
-    circle red 0 -40 20
-    arm right tan 4 from 10 -60 to 25 -40 reach 60
-    arm left tan 4 from -10 -60 to -25 -40 reach 60
-
-  """
-
-const fruit_stall = girl
-  + dot("apple", "120 370")
-  + dot("pear", "80 370")
-  + dot("plum", "100 380")
-  + "at 1 girl picks up apple\n"
-
-test "a girl picks up a second fruit with her other hand" with scenarios {
-  stdout = "1 s: apple is held by girl (right)\n2 s: pear is held by girl (left)\n"
-  expect_who(fruit_stall + "at 2 girl picks up pear", CommandResult { stdout })
-}
-
-test "a girl with a basket is handed a ball" with scenarios {
-  text = girl + """
-    cutout boy at 180 400
-      circle blue 0 -40 20
-      arm paw tan 4 from -10 -60 to -25 -40 reach 60
-    {dot("basket", "120 370")}
-    {dot("ball", "170 370")}
-    at 0 girl picks up basket
-    at 0 boy picks up ball
-    at 2 boy hands ball to girl
-    """
-  stdout = """
-    0 s: basket is held by girl (right)
-    0 s: ball is held by boy (paw)
-    2 s: ball is held by girl (left)
-
-    """
-  expect_who(text, CommandResult { stdout })
-}
-
-test "a hand that has let go takes the next thing" with scenarios {
-  text = fruit_stall + """
-    at 2 girl picks up pear
-    at 3 girl lets go of apple
-    at 5 girl picks up plum
-    """
-  stdout = """
-    1 s: apple is held by girl (right)
-    2 s: pear is held by girl (left)
-    3 s: apple is on its own
-    5 s: plum is held by girl (right)
-
-    """
-  expect_who(text, CommandResult { stdout })
-}
-
-test "a girl hands a ball to herself" with scenarios {
-  text = girl + dot("ball", "120 370") + "at 1 girl picks up ball\nat 3 girl hands ball to girl"
-  stdout = "1 s: ball is held by girl (right)\n3 s: ball is held by girl (left)\n"
-  expect_who(text, CommandResult { stdout })
-}
-
-test "a third fruit is refused, since no hand is free" with scenarios {
-  text = fruit_stall + "at 2 girl picks up pear\nat 3 girl picks up plum"
-  stderr = "carry: line 13: at 3 s, 'girl picks up plum' is refused: no hand is free\n"
-  expect_who(text, CommandResult { exit_code: 1, stderr })
-}
-
-test "a full hand that's named is still refused" with scenarios {
-  text = fruit_stall + "at 2 girl picks up pear with right"
-  stderr = "carry: line 12: at 2 s, 'girl picks up pear with right' is refused: that hand is full\n"
-  expect_who(text, CommandResult { exit_code: 1, stderr })
-}
-
-test "an octopus doesn't try its third arm when its second is too short" with scenarios {
-  text = """
-    cutout octopus at 100 400
-      circle purple 0 -30 20
-      arm one purple 4 from 0 -30 to 20 -10 reach 60
-      arm two purple 4 from 0 -30 to 0 -10 reach 40
-      arm three purple 4 from 0 -30 to -20 -10 reach 90
-    {dot("shell", "120 370")}
-    {dot("pearl", "130 410")}
-    at 1 octopus picks up shell
-    at 2 octopus picks up pearl
-    """
-  stderr = "carry: line 13: at 2 s, 'octopus picks up pearl' is refused: "
-    + "the distance is 50, and the reach is only 40\n"
-  expect_who(text, CommandResult { exit_code: 1, stderr })
-}
+// --- The ground and the air ---
 
 test "a rug slides past an apple that's lying on the ground" with scenarios {
   text = """
@@ -550,89 +706,6 @@ test "a rug slides past an apple that's lying on the ground" with scenarios {
     """
   stdout = "0 s: apple is held by girl (right)\n1 s: apple is on its own\n"
   expect_who(text, CommandResult { stdout })
-}
-
-fn dot(name: Str, place: Str) -> Text { "cutout {name} at {place}\ncircle red 0 -8 8\n" }
-
-// It can only take a thing that's close by, so it shows where the thing has got to.
-fn catcher(name: Str, place: Str, arm: Str = "paw", reach: Int = 1) -> Text {
-  "cutout {name} at {place}\narm {arm} tan 1 from 0 0 to 0 0 reach {reach}\n"
-}
-
-test "level walks and hops that take over from each other end on the floor" with scenarios {
-  text = """
-    {dot("girl", "100 400")}
-    {dot("frog", "100 300")}
-    {catcher("bear", "291.07 400")}
-    {catcher("wolf", "379.2 300")}
-    at 0 girl walks by 70 0 in 1.3
-    at 1 girl walks by 70 0 in 1.3
-    at 2 girl walks by 70 0 in 1.3
-    at 2 frog hops by 100 0
-    at 2.4 frog hops by 100 0
-    at 2.8 frog hops by 100 0
-    at 4 bear picks up girl
-    at 5 wolf picks up frog
-    """
-  stdout = "4 s: girl is held by bear (paw)\n5 s: frog is held by wolf (paw)\n"
-  expect_who(text, CommandResult { stdout })
-}
-
-test "a walk during a step on or off a deck is measured from the step's landing" with scenarios {
-  text = """
-    cutout cart at 120 400
-      deck 80 at -20
-    {dot("girl", "100 400")}
-    {dot("boy", "150 380")}
-    {catcher("bear", "110 380")}
-    {catcher("wolf", "230 400")}
-    at 0 boy boards cart
-    at 1 girl boards cart
-    at 1.2 girl walks by 10 0
-    at 2 boy steps off to 180 400
-    at 2.2 boy walks by 50 0
-    at 3 bear picks up girl
-    at 4 wolf picks up boy
-    """
-  stdout = """
-    0 s: boy is aboard cart
-    1 s: girl is aboard cart
-    2 s: boy is on its own
-    3 s: girl is held by bear (paw)
-    4 s: boy is held by wolf (paw)
-
-    """
-  expect_who(text, CommandResult { stdout })
-}
-
-const mooring = """
-  cutout raft at 200 400
-    deck 80 at 0 solid
-  {dot("girl", "110 380")}
-  at 1 girl boards raft
-
-  """
-
-test "a girl who walks as she boards a raft from afar ends up on it" with scenarios {
-  text = mooring + catcher("bear", "270 400") + """
-    at 1 girl walks by 10 0
-    at 2 raft moves by 100 0
-    at 3 bear picks up girl
-    """
-  stdout = "1 s: girl is aboard raft\n3 s: girl is held by bear (paw)\n"
-  expect_who(text, CommandResult { stdout })
-}
-
-test "a girl who walks back as she boards a raft is left behind" with scenarios {
-  text = mooring + catcher("bear", "130 480", reach: 70) + """
-    ground 0 960 at 450
-    at 1.1 girl walks by -10 0
-    at 3 raft moves by 300 0
-    at 5 bear picks up girl
-    """
-  with_tool(() => {
-    expect run_command("- --out picture.svg", input: text) == CommandResult {}
-  })
 }
 
 test "a thrown apple bounces off the bank's top or side, even at its corner" with scenarios {
@@ -669,60 +742,5 @@ test "a ball slides off the bank onto a bridge, which takes it to a bear" with s
     """
   with_tool(() => {
     expect run_command("- --out picture.svg", input: text) == CommandResult {}
-  })
-}
-
-const overwrite_refusal = CommandResult {
-  exit_code: 2,
-  stderr: "carry: --out would overwrite the scene\n",
-}
-
-test "a scene that's piped in isn't replaced by its picture" with scenarios {
-  text = "// A ball rolls by.\n{dot("ball", "100 400")}at 1 ball moves by 100 0\n"
-  with_tool(() => {
-    write_file("my.scene", text)
-    expect run_command("- --out my.scene", input: text) == overwrite_refusal
-    expect read_file("my.scene") == text
-  })
-}
-
-table Sample | text: Str               | is_cutout: Bool {
-  plain      | "cutout ball at 1 2"    | true
-  bare       | "cutout"                | true
-  indented   | " \t cutout\tball"      | true
-  remarked   | "cutout// to do"        | true
-  blank      | ""                      | false
-  comment    | "// cutout ball at 1 2" | false
-  longer     | "cutouts are fun"       | false
-  capital    | "Cutout ball"           | false
-  later      | "title a cutout"        | false
-  markup     | "<title>cutout</title>" | false
-}
-
-type Samples = List<(Sample, Bool)> where it.size <= 4
-
-test "--out replaces another file just if it has no cutout line" (
-  lines: Samples,
-  has_mark: Bool,
-  has_bad_byte: Bool,
-) with scenarios {
-  var contents = List<u8>()
-  if has_mark { contents.extend("\u{feff}") }
-  for (line, is_crlf) in lines {
-    contents.extend(line.text + if is_crlf { "\r\n" } else { "\n" })
-  }
-
-  if has_bad_byte { contents.push(0xff) } else { _ = contents.pop() }
-
-  command = each("-", "ball", "- --who", "ball --at 1")
-  with_tool(() => {
-    write_file("work", contents)
-    result = run_command("{command} --out work", input: ball)
-    if lines.any(((line, _)) => line.is_cutout) {
-      expect result == overwrite_refusal and read_file_bytes("work") == contents
-    } else {
-      expect result == CommandResult {}
-      expect read_file("work") == run_command(command, input: ball).stdout
-    }
   })
 }
