@@ -67,6 +67,45 @@ test "--at draws any moment of the scene" with scenarios {
   })
 }
 
+test "a still picture shows a rider tilted with its raft" with scenarios {
+  text = """
+    title Raft & frog
+    stage 200 100
+    sky white
+    scenery
+      rectangle blue 0 80 200 20
+    cutout raft at 50 50
+      polygon green -20 -10 20 -10 0 0
+      deck 40 at -10
+    {dot("frog", "60 40")}
+    at 0 frog boards raft
+    at 1 raft turns to 90 in 1
+    """
+  stdout = """
+    <svg xmlns="http://www.w3.org/2000/svg" width="200" height="100" viewBox="0 0 200 100">
+    <title>Raft &amp; frog</title>
+    <rect width="200" height="100" fill="#ffffff"/>
+    <clipPath id="stage-200x100"><rect width="200" height="100"/></clipPath>
+    <g clip-path="url(#stage-200x100)">
+    <rect x="0" y="80" width="200" height="20" fill="#0000ff"/>
+    <g><title>raft</title><g transform="translate(50,50)">
+    <g transform="rotate(90)">
+    <g transform="scale(1,1)">
+    <polygon points="-20,-10 20,-10 0,0" fill="#008000"/>
+    </g></g></g></g>
+    <g><title>frog</title><g transform="translate(60,60)">
+    <g transform="rotate(90)">
+    <g transform="scale(1,1)">
+    <ellipse cx="0" cy="-8" rx="8" ry="8" fill="#ff0000"/>
+    </g></g></g></g>
+    </g></svg>
+
+    """
+  with_tool(() => {
+    expect run_command("- --at 2", input: text) == CommandResult { stdout }
+  })
+}
+
 test "water is drawn in front of what's written above it" with scenarios {
   with_tool(() => {
     picture = run_command("-", input: "cutout fish at 0 0\nwater blue at 9\ncutout bank at 0 0")
@@ -200,6 +239,24 @@ test "a handover beyond reach refuses the scene, with its time and distance" wit
   })
 }
 
+test "a turtle can't board the basket of the girl on its back" with scenarios {
+  text = """
+    cutout turtle at 100 400
+      deck 60 at -10
+    cutout girl at 100 390
+      arm right tan 3 from 10 -40 to 20 -30 reach 50
+    cutout basket at 120 380
+      grip 0 -20
+      deck 20 at -5
+    at 0 girl boards turtle
+    at 1 girl picks up basket
+    at 2 turtle boards basket
+    """
+  stderr = "carry: line 10: at 2 s, 'turtle boards basket' is refused: "
+    + "something would be carrying itself\n"
+  expect_who(text, CommandResult { exit_code: 1, stderr })
+}
+
 // --- The examples ---
 
 const turtle: [u8] = embed "../examples/turtle.scene"
@@ -329,6 +386,24 @@ test "a third fruit is refused, since no hand is free" with scenarios {
 test "a full hand that's named is still refused" with scenarios {
   text = fruit_stall + "at 2 girl picks up pear with right"
   stderr = "carry: line 12: at 2 s, 'girl picks up pear with right' is refused: that hand is full\n"
+  expect_who(text, CommandResult { exit_code: 1, stderr })
+}
+
+test "a handover beyond reach gives its distance, whether or not a hand is free" with scenarios {
+  (cue, also) = each(("", ""), ("at 1 boy picks up cup", "; also, no hand is free"))
+  text = """
+    cutout girl at 100 400
+      arm right tan 3 from 10 -60 to 25 -40 reach 50
+    cutout boy at 200 460
+      arm left tan 3 from -10 -60 to -25 -40 reach 40
+    cutout ball at 130 370
+    cutout cup at 175 420
+    at 1 girl picks up ball
+    at 2.5 girl hands ball to boy
+    {cue}
+    """
+  stderr = "carry: line 8: at 2.5 s, 'girl hands ball to boy' is refused: "
+    + "the distance is 100, and the reach is only 90{also}\n"
   expect_who(text, CommandResult { exit_code: 1, stderr })
 }
 
@@ -466,6 +541,45 @@ test "a walk during a step on or off a deck is measured from the step's landing"
     4 s: boy is held by wolf (paw)
 
     """
+  expect_who(text, CommandResult { stdout })
+}
+
+test "a girl turns around and puts a basket on a cart, which takes it away" with scenarios {
+  text = """
+    cutout girl at 100 400
+      arm right tan 3 from 10 -60 to 25 -40 reach 60
+    {dot("basket", "130 400")}
+      grip 0 -20
+    cutout cart at 60 400
+      deck 60 at -10
+    {catcher("mouse", "275 370")}
+    at 1 girl picks up basket
+    at 2 girl turns around
+    at 4 girl puts basket on cart
+    at 5 cart moves by 200 0
+    at 6 mouse picks up basket
+    """
+  stdout = """
+    1 s: basket is held by girl (right)
+    4 s: basket is aboard cart
+    6 s: basket is held by mouse (paw)
+
+    """
+  expect_who(text, CommandResult { stdout })
+}
+
+test "a walk takes over from a glide that took over from a step" with scenarios {
+  text = """
+    cutout cart at 120 400
+      deck 80 at -20
+    {dot("girl", "100 400")}
+    {catcher("bear", "90 380")}
+    at 1 girl boards cart
+    at 1.1 girl glides to 20 -20 in 0.4
+    at 1.3 girl walks by -30 0
+    at 1.8 bear picks up girl
+    """
+  stdout = "1 s: girl is aboard cart\n1.8 s: girl is held by bear (paw)\n"
   expect_who(text, CommandResult { stdout })
 }
 
@@ -743,4 +857,57 @@ test "a ball slides off the bank onto a bridge, which takes it to a bear" with s
   with_tool(() => {
     expect run_command("- --out picture.svg", input: text) == CommandResult {}
   })
+}
+
+test "a ball slides off a cliff, and lands in a boat" with scenarios {
+  text = """
+    ground 0 100 at 300
+    {catcher("cat", "98.5 300")}
+    {dot("ball", "98.5 300")}
+    cutout boat at 150 370
+      deck 20 at 0 solid
+    {catcher("mouse", "147.8 370")}
+    at 0 cat picks up ball
+    at 1 cat glides by 1 0 in 0.01
+    at 1.01 cat lets go of ball
+    at 2 mouse picks up ball
+    """
+  stdout = """
+    0 s: ball is held by cat (paw)
+    1.01 s: ball is on its own
+    1.5 s: ball is aboard boat
+    2 s: ball is held by mouse (paw)
+
+    """
+  expect_who(text, CommandResult { stdout })
+}
+
+test "a balloon rises on the wind, and a leaf flutters down" with scenarios {
+  text = """
+    wind 30
+    cutout bough at 100 300
+      deck 20 at 0
+    {dot("balloon", "100 300")}
+      rises
+    {dot("leaf", "100 300")}
+      flutters
+    {catcher("owl", "141 218.6")}
+    {catcher("mouse", "145.3 367.2")}
+    at 0 balloon boards bough
+    at 0 leaf boards bough
+    at 1 balloon falls off
+    at 1 leaf falls off
+    at 3 owl picks up balloon
+    at 3 mouse picks up leaf
+    """
+  stdout = """
+    0 s: balloon is aboard bough
+    0 s: leaf is aboard bough
+    1 s: balloon is on its own
+    1 s: leaf is on its own
+    3 s: balloon is held by owl (paw)
+    3 s: leaf is held by mouse (paw)
+
+    """
+  expect_who(text, CommandResult { stdout })
 }
