@@ -1,6 +1,6 @@
 // The geometry of solid decks.
-import ./geometry { Point, Pose, point, tilt }
-import ./refusal { Reason, slack }
+import ./geometry { Point, Pose, point, slack, tilt }
+import ./refusal { Reason }
 import ./scene { Deck, steepest }
 
 // A thing that has fallen off a deck has to get this far above it before it can land there again.

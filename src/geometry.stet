@@ -7,6 +7,10 @@ pub fn point(x: F64, y: F64) -> Point { vectors.vec2(x, y) }
 
 pub const origin: Point = point(0.0, 0.0)
 
+// A length or an angle may miss a limit by this much. So rounding never decides a reach, a deck's
+// level, ends or tilt, a tie between landings, or where the ground begins and ends.
+pub const slack = 1e-6
+
 pub fn rotated(offset: Point, angle: F64) -> Point {
   radians = tilt(angle).to_radians()
   offset.rotate(point(radians.cos(), radians.sin()))

@@ -1,6 +1,5 @@
 // The geometry of the ground, which is the scene's blocks and the stage's foot.
-import ./geometry { Point, point }
-import ./refusal { slack }
+import ./geometry { Point, point, slack }
 import ./scene { Ground, World }
 
 // Where the ground leaves a thing. If the thing went along a top, that may have ended on the way.

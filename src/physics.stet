@@ -1,8 +1,7 @@
 // How a released thing falls or floats. Only its base meets the ground and the water.
 import math { tau }
-import ./geometry { Point, Pose, point, tilt }
+import ./geometry { Point, Pose, point, slack, tilt }
 import ./ground { Edge, Stop }
-import ./refusal { slack }
 import ./scene { Cutout, Water, World }
 import ./ticks { Tick, tick_seconds }
 import ./travel { Speed }

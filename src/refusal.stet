@@ -1,5 +1,5 @@
 // Why an event can't happen.
-import ./geometry { decimal }
+import ./geometry { decimal, slack }
 import ./scene { Choice, Cue, steepest }
 import ./ticks { in_seconds }
 
@@ -54,9 +54,6 @@ fn Reason.message(self) -> Text {
 fn places_to_tell(found: F64, limit: F64) -> Int {
   if found - limit < 0.01 { 7 } else { 2 }
 }
-
-// Something that's exactly at arm's length isn't refused because of a rounding error.
-pub const slack = 1e-6
 
 pub fn check_reach(distance: F64, reach: F64) {
   claim succeeds == (distance <= reach + slack)

@@ -2,10 +2,10 @@
 import ./carriers { Carriers, Hold, is_in_hand }
 import ./decks { Crossing, check_tilt, is_beyond_ends, is_too_steep, is_well_above, on_deck }
 import ./figure { Figure }
-import ./geometry { Point, Pose, mirrored, origin, point, rotated, tilt }
+import ./geometry { Point, Pose, mirrored, origin, point, rotated, slack, tilt }
 import ./ground { Edge, share_before_ground }
 import ./physics { Contact }
-import ./refusal { Reason, Refusal, check_reach, slack }
+import ./refusal { Reason, Refusal, check_reach }
 import ./scene { Arm, Cue, Cutout, Deck, Gait, Goal, Hand, Scene, World, is_in_order }
 import ./takers { are_well_chosen, holders_after, is_well_chosen }
 import ./ticks { Span, Tick, Tween, ease, tick_seconds }
