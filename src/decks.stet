@@ -22,25 +22,32 @@ pub fn on_deck(deck: Deck, pose: Pose, place: Point) -> Point {
 
 fn is_below(place: Point) -> Bool { place.y > slack }
 
+// A way that ends this far under a deck's level is sure to count as below it.
+pub const catching_depth = 2.0 * slack
+
 pub fn is_well_above(place: Point) -> Bool { place.y <= slack - clearance }
 
 pub fn is_beyond_ends(deck: Deck, place: Point) -> Bool { place.x.abs() > deck.width / 2.0 + slack }
 
-// A straight way down through a deck, measured from its middle. It meets the deck after this share
-// of the way.
+// A thing lands by falling through a deck, or by being on it when the ground that it's sliding
+// along ends, after this share of its way.
+pub type Approach = falling | sliding(share: F64)
+
+// A straight way onto a deck, measured from its middle. It meets the deck after this share of the
+// way.
 pub type Crossing { from: Point, to: Point, pub readonly share: F64 }
 
-pub fn Crossing.of(deck: Deck, from: Point, to: Point) -> Crossing? {
-  if is_below(from) or not is_below(to) { return none }
-  share = if from.y < 0.0 { from.y / (from.y - to.y) } else { 0.0 }
+pub fn Crossing.of(deck: Deck, from: Point, to: Point, approach: Approach) -> Crossing? {
+  share = try share_until_level(from, to, approach)
   if is_beyond_ends(deck, from.mix(to, share)) { none } else { Crossing { from, to, share } }
 }
 
-// A way that's on the deck after this share of it, and would go down from there.
-pub fn Crossing.at(deck: Deck, from: Point, to: Point, share: F64) -> Crossing? {
-  place = from.mix(to, share)
-  if place.y.abs() > slack or is_beyond_ends(deck, place) { return none }
-  Crossing { from, to, share }
+fn share_until_level(from: Point, to: Point, approach: Approach) -> F64? {
+  match approach {
+    :falling if is_below(from) or not is_below(to) => none
+    :falling => if from.y < 0.0 { from.y / (from.y - to.y) } else { 0.0 }
+    :sliding(share) => if from.mix(to, share).y.abs() > slack { none } else { share }
+  }
 }
 
 // From its start to where it meets the deck.

@@ -2,32 +2,48 @@
 import ./geometry { Point, point, slack }
 import ./scene { Ground, World }
 
-// Where the ground leaves a thing. If the thing went along a top, that may have ended on the way.
-pub data Stop { place: Point, edge: Edge? = none }
+// A thing was going straight from one place to its aim, and the ground got in its way.
+pub data Stop {
+  from: Point,
+  aim: Point,
+  share: F64,    // It met the ground after this share of the way.
+  place: Point,  // The ground leaves it here.
+  edge: Way?,    // It went along a top, and that ran out.
+}
 
-// A level way to this place runs out of ground after this share of it.
-pub data Edge { to: Point, share: F64 }
+pub fn Stop.is_turned_back(self) -> Bool { @place.x != @aim.x }
+
+pub fn Stop.is_held_up(self) -> Bool { @place.y != @aim.y }
+
+// A straight way to this place. After this share of it, it meets the ground or runs out of it.
+pub data Way { to: Point, share: F64 }
 
 // A straight way meets a block after this share of it.
 type Meeting { share: F64, face: Face, ground: Ground }
 
 type Face = inside | side | top
 
-// Without the ground, the thing would go straight to its aim.
-pub fn stop(world: World, from: Point, aim: Point) -> Stop {
-  meeting = first_meeting(world, from, aim) else return Stop { place: aim }
-  x = match meeting.face {
-    :top => return skid(world, from, aim, meeting)
-    :side => from.x
-    :inside => if meets_wall(world, from, point(aim.x, from.y)) { from.x } else { aim.x }
+// Returns none if the thing gets to its aim.
+pub fn stop(world: World, from: Point, aim: Point) -> Stop? {
+  meeting = try first_meeting(world, from, aim)
+  (place, edge) = match meeting.face {
+    :top => skid(world, from, aim, meeting)
+    :inside if not meets_wall(world, from, point(aim.x, from.y)) =>
+      (sink(world, aim.x, from.y, aim.y), none)
+    :inside | :side => (sink(world, from.x, from.y, aim.y), none)
   }
 
-  // A thing that was released below the top of the ground rests there, and doesn't jump up to it.
-  Stop { place: point(x, min(aim.y, max(top_at(world, x), from.y))) }
+  if place == aim { none } else { Stop { from, aim, share: meeting.share, place, edge } }
+}
+
+// Goes from one height toward another, until the ground is met. A thing that was released below the
+// top of the ground rests there, and doesn't jump up to it.
+fn sink(world: World, x: F64, from: F64, to: F64) -> Point {
+  point(x, min(to, max(top_at(world, x), from)))
 }
 
 // A thing that meets a top goes the rest of its way across at that height, unless a wall stops it.
-fn skid(world: World, from: Point, aim: Point, meeting: Meeting) -> Stop {
+fn skid(world: World, from: Point, aim: Point, meeting: Meeting) -> (Point, Way?) {
   var place = point(aim.x, max(meeting.ground.top, from.y))
   edge = edge_reached(world, meeting.ground, from, place)
   if meets_wall(world, from, place) {
@@ -35,7 +51,7 @@ fn skid(world: World, from: Point, aim: Point, meeting: Meeting) -> Stop {
     place.x = if was_over_it { from.x } else { from.mix(aim, meeting.share).x }
   }
 
-  Stop { place, edge }
+  (place, edge)
 }
 
 // Whether a way that doesn't rise goes into another block, whose top is above the way's end.
@@ -46,7 +62,7 @@ fn meets_wall(world: World, from: Point, to: Point) -> Bool {
 }
 
 // Where a way along this block's top first has no ground under it, unless a wall comes first.
-fn edge_reached(world: World, first: Ground, from: Point, to: Point) -> Edge? {
+fn edge_reached(world: World, first: Ground, from: Point, to: Point) -> Way? {
   if world.size.y <= to.y + slack { return none }
 
   var x = to.x.clamp(first.left, first.right)
@@ -55,7 +71,7 @@ fn edge_reached(world: World, first: Ground, from: Point, to: Point) -> Edge? {
   }
 
   if x == to.x or meets_wall(world, from, point(x, to.y)) { return none }
-  Edge { to, share: share_until(from.x, to.x, x) }
+  Way { to, share: share_until(from.x, to.x, x) }
 }
 
 // Whether the block fills some of the level way from x to this place, with no gap before it.
@@ -74,9 +90,9 @@ pub fn top_at(world: World, x: F64) -> F64 {
   top
 }
 
-// The share of a straight way that comes before the ground, be that a block's top or its side.
-pub fn share_before_ground(world: World, from: Point, to: Point) -> F64 {
-  first_meeting(world, from, to)?.share else 1.0
+// A straight way, as far as the first top or side that it meets.
+pub fn way_until_met(world: World, from: Point, to: Point) -> Way {
+  Way { to, share: first_meeting(world, from, to)?.share else 1.0 }
 }
 
 // In a tie, the face that `Face` lists first wins.

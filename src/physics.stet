@@ -1,7 +1,8 @@
 // How a released thing falls or floats. Only its base meets the ground and the water.
 import math { tau }
+import ./contact { Contact }
 import ./geometry { Point, Pose, point, slack, tilt }
-import ./ground { Edge, Stop }
+import ./ground
 import ./scene { Cutout, Water, World }
 import ./ticks { Tick, tick_seconds }
 import ./travel { Speed }
@@ -22,36 +23,20 @@ pub const wave_height = 2.5
 pub const wave_length = 120.0
 const wave_period: Tick = 300
 
-// What the ground did to a thing in a tick.
-pub data Contact {
-  touch: Touch = :clear,
-  edge: Edge? = none,  // It slid to where the ground ends.
-  // It slid off the ground, and would have cut the corner by falling this far.
-  drop_owed: F64 = 0.0,
-}
-
-// A thing's aim is where it would have got to otherwise.
-pub type Touch = clear | hits(aim: Point) | lies
-
-fn Touch.next(self, from: Point, aim: Point, to: Point) -> Touch {
-  if aim == to { return :clear }
-  if self is not :clear and to.y == from.y { return :lies }
-
-  // Even if only rounding took it into the ground, it counts as below a deck that's level with it.
-  :hits(if aim.y > to.y { aim + point(0.0, 2.0 * slack) } else { aim })
-}
+// A released thing's speed, and how it met the ground in its latest tick, if it did.
+pub data Flight { speed: Speed, contact: Contact? = none }
 
 // Moves a thing on by the tick that ends now.
-pub fn drift(
-  world: World,
-  cutout: Cutout,
-  now: Tick,
-  edit pose: Pose,
-  edit speed: Speed,
-  edit contact: Contact,
-) {
-  (from, velocity) = (pose.position, speed.velocity)
-  pose.position.y += contact.drop_owed
+pub fn drift(world: World, cutout: Cutout, now: Tick, edit pose: Pose, edit flight: Flight) {
+  from = pose.position
+  if flight.contact is some(last) { pose.position = last.place_on_path(from) }
+  fly(world, cutout, now, edit pose, edit flight.speed)
+  meet_ground(world, from, edit pose, edit flight)
+}
+
+// Moves a thing through the air and the water, as if there were no ground.
+fn fly(world: World, cutout: Cutout, now: Tick, edit pose: Pose, edit speed: Speed) {
+  velocity = speed.velocity
   speed.velocity.y += world.gravity * cutout.weight.pull * tick_seconds
   drag(edit speed, cutout.weight.air_drag, flow: world.wind)
   if world.water is some(water) {
@@ -63,7 +48,6 @@ pub fn drift(
   // The mean velocity over the tick makes a free fall an exact parabola.
   pose.position += (velocity + speed.velocity) / 2.0 * tick_seconds
   pose.angle += speed.spin * tick_seconds
-  meet_ground(world, from, edit pose, edit speed, edit contact)
 }
 
 fn drag(edit speed: Speed, rate: F64, flow: F64) {
@@ -99,33 +83,22 @@ fn soak(world: World, cutout: Cutout, depth: F64, angle: F64, edit speed: Speed)
   stand_upright(edit speed, angle)
 }
 
-fn meet_ground(
-  world: World,
-  from: Point,
-  edit pose: Pose,
-  edit speed: Speed,
-  edit contact: Contact,
-) {
-  aim = pose.position
-  Stop { place: to, edge } = ground.stop(world, from, aim)
-  pose.position = to
-  contact = Contact { touch: contact.touch.next(from, aim, to) }
-  if to.x != aim.x { speed.velocity.x *= -bounce }
-  if to.y == aim.y { return }
+// The thing has just flown from this place to its pose.
+fn meet_ground(world: World, from: Point, edit pose: Pose, edit flight: Flight) {
+  was_touching = flight.contact.take() is not none
+  stop = ground.stop(world, from, aim: pose.position) else return
 
   // A thing slides if it has no rebound, or if gravity will undo that before the next frame.
-  rebound = speed.velocity.y * bounce
-  if edge is not none and rebound < max(least_bounce, world.gravity * tick_seconds / 2.0) {
-    contact.edge = edge
+  rebound = flight.speed.velocity.y * bounce
+  is_sliding = rebound < max(least_bounce, world.gravity * tick_seconds / 2.0)
+  contact = Contact.of(world, stop, was_touching, is_sliding)
+  pose.position = stop.place
+  flight.contact = contact
 
-    // A thing that slides off into the air keeps its speed, and catches up with its fall next tick.
-    if to.y <= from.y + slack and to.x == aim.x and aim.y <= ground.top_at(world, aim.x) {
-      contact.drop_owed = aim.y - to.y
-      return
-    }
+  if stop.is_turned_back() { flight.speed.velocity.x *= -bounce }
+  if contact.bears_weight() {
+    flight.speed.velocity.y = if rebound < least_bounce { 0.0 } else { -rebound }
+    drag(edit flight.speed, ground_drag, flow: 0.0)
+    stand_upright(edit flight.speed, pose.angle)
   }
-
-  speed.velocity.y = if rebound < least_bounce { 0.0 } else { -rebound }
-  drag(edit speed, ground_drag, flow: 0.0)
-  stand_upright(edit speed, pose.angle)
 }

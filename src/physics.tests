@@ -3,10 +3,10 @@ import ./script
 // Releases the scene's first cutout, and returns where it is after that many ticks.
 fn after(ticks: Tick, text: Str, velocity: Point = point(0.0, 0.0), spin: F64 = 0.0) -> Pose {
   scene = script.parse(text)
-  var pose = Pose { position: scene.cutouts[0].start }, speed = Speed { velocity, spin }
-  var contact = Contact {}
+  var pose = Pose { position: scene.cutouts[0].start }
+  var flight = Flight { speed: Speed { velocity, spin } }
   for now in 1..=ticks {
-    drift(scene.world, scene.cutouts[0], now, edit pose, edit speed, edit contact)
+    drift(scene.world, scene.cutouts[0], now, edit pose, edit flight)
   }
 
   pose
@@ -55,11 +55,10 @@ test "light things flutter down or rise, on the wind" {
 fn bobbing(text: Str) -> F64 {
   scene = script.parse(text)
   var pose = Pose { position: scene.cutouts[0].start }, total = 0.0
-  var speed = Speed { velocity: point(0.0, 0.0), spin: 0.0 }
-  var contact = Contact {}
+  var flight = Flight { speed: Speed { velocity: point(0.0, 0.0), spin: 0.0 } }
   for now in 1..=1000 + wave_period {
     before = pose.position.y
-    drift(scene.world, scene.cutouts[0], now, edit pose, edit speed, edit contact)
+    drift(scene.world, scene.cutouts[0], now, edit pose, edit flight)
     if now > 1000 { total += (pose.position.y - before).abs() }
   }
 

@@ -1,10 +1,13 @@
 // Plays a scene, a tick at a time.
 import ./carriers { Carriers, Hold, is_in_hand }
-import ./decks { Crossing, check_tilt, is_beyond_ends, is_too_steep, is_well_above, on_deck }
+import ./contact { Contact }
+import ./decks {
+  Approach, Crossing, check_tilt, is_beyond_ends, is_too_steep, is_well_above, on_deck,
+}
 import ./figure { Figure }
 import ./geometry { Point, Pose, mirrored, origin, point, rotated, slack, tilt }
-import ./ground { Edge, share_before_ground }
-import ./physics { Contact }
+import ./ground { Way }
+import ./physics { Flight }
 import ./refusal { Reason, Refusal, check_reach }
 import ./scene { Arm, Cue, Cutout, Deck, Gait, Goal, Hand, Scene, World, is_in_order }
 import ./takers { are_well_chosen, holders_after, is_well_chosen }
@@ -35,14 +38,13 @@ pub type Stage {
 type Motion {
   previous: Pose,  // This is where it was a tick ago.
   course: Course = :still,
-  contact: Contact = Contact {},
   turn: Tween = Tween.constant(0.0),
   facing: Tween = Tween.constant(1.0),
   hands: List<HandMotion>,
   fallen_from: List<Size> = [],  // It has yet to get well above these solid decks.
 }
 
-type Course = still | traveling(Travel) | loose(Speed)
+type Course = still | traveling(Travel) | loose(Flight)
 
 // Shows `watch` the stage at every tick, once that tick's cues have been performed. If one is
 // refused, the last stage that it's shown is the one that refused it.
@@ -217,15 +219,8 @@ fn Stage.move_by_itself(edit self, thing: Size) {
   edit motion = @motions[thing]
   motion.previous = figure.pose
   if @carriers.holds[thing] is none {
-    if edit motion.course is :loose(speed) {
-      physics.drift(
-        @world,
-        @cutouts[thing],
-        @now,
-        edit figure.pose,
-        edit speed,
-        edit motion.contact,
-      )
+    if edit motion.course is :loose(flight) {
+      physics.drift(@world, @cutouts[thing], @now, edit figure.pose, edit flight)
     }
 
     figure.pose = motion.stepped(figure.pose, 0.0, @now)
@@ -307,8 +302,8 @@ fn Stage.perform(edit self, cue: Cue) {
 
   // A released thing starts off with the speed that it had over the last tick.
   claim if succeeds and released_by(cue) is some(thing) {
-    @motions[thing].course is :loose(speed)
-      and is_speed_between(speed, @motions[thing].previous, @figures[thing].pose)
+    @motions[thing].course is :loose(flight)
+      and is_speed_between(flight.speed, @motions[thing].previous, @figures[thing].pose)
   }
 
   // If the two arms can't meet, it's refused with the distance between their shoulders.
@@ -390,21 +385,20 @@ fn Stage.change_carrier(edit self, thing: Size, hold: Hold?) {
   if @hand_holding(thing) is some(hand) and not @is_swinging(hand) { @send_back(hand) }
   @carriers.set(thing, hold) catch _ { fail Reason.would_carry_itself }
   @motions[thing].course = :still
-  @motions[thing].contact = Contact {}
   @motions[thing].turn = Tween.constant(0.0)
 }
 
 fn Stage.release(edit self, thing: Size) {
   claim if succeeds {
     @carriers.holds[thing] is none
-      and @motions[thing].course is :loose(speed)
-      and identical(speed, (old self).speed_of(thing))
+      and @motions[thing].course is :loose(flight)
+      and identical(flight.speed, (old self).speed_of(thing))
   }
 
   if @carriers.holds[thing] is none { fail Reason.not_carried }
   if @solid_under(thing) is some(solid) { @motions[thing].fallen_from.push_unique(solid) }
   @change_carrier(thing, none)
-  @motions[thing].course = :loose(@speed_of(thing))
+  @motions[thing].course = :loose(Flight { speed: @speed_of(thing) })
 }
 
 fn Stage.start_move(edit self, cue: Cue, gait: Gait, goal: Goal) {

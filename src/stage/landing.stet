@@ -51,30 +51,40 @@ fn Stage.landing_of(self, thing: Size) -> Landing? {
 
   claim if result is none { @has_missed_no_deck(thing) }
 
-  motion = @motions[thing]
-  if @carriers.holds[thing] is not none or motion.course is not :loose(_) { return none }
-  if motion.contact.touch is :hits(aim) and @first_deck_met(thing, aim) is some(landing) {
-    share = share_before_ground(@world, motion.previous.position, aim)
-    if landing.crossing.is_no_later_than(share) { return landing }
-  }
-
-  if motion.contact.edge is some(edge) and @deck_at_edge(thing, edge) is some(landing) {
-    // A deck that rises may get to it before it gets to the edge.
-    rising = @first_deck_met(thing, edge.to) else return landing
-    return if rising.crossing.is_no_later_than(edge.share) { rising } else { landing }
+  if @carriers.holds[thing] is not none { return none }
+  :loose(flight) = @motions[thing].course else return none
+  if flight.contact is some(contact) and @landing_at_ground(thing, contact) is some(landing) {
+    return landing
   }
 
   // Even if the ground has stopped it, a deck may rise through it.
-  @first_deck_met(thing, @figures[thing].pose.position)
+  @first_deck_met(thing, @figures[thing].pose.position, :falling)
+}
+
+// A deck takes the ground's place if the thing meets it first, or is on it as the ground ends.
+fn Stage.landing_at_ground(self, thing: Size, contact: Contact) -> Landing? {
+  if contact.impact is some(way) and @deck_along(thing, way) is some(landing) { return landing }
+
+  slide = try contact.slide_to_edge()
+  at_edge = try @first_deck_met(thing, slide.to, :sliding(slide.share))
+
+  // A deck that rises may get to it before it gets to the edge.
+  @deck_along(thing, slide) else at_edge
+}
+
+// The first deck that the thing goes down through, in its share of the way.
+fn Stage.deck_along(self, thing: Size, way: Way) -> Landing? {
+  landing = try @first_deck_met(thing, way.to, :falling)
+  if landing.crossing.is_no_later_than(way.share) { landing } else { none }
 }
 
 // The thing goes in a straight line, from where it was a tick ago. A later cutout wins a tie.
-fn Stage.first_deck_met(self, thing: Size, place: Point) -> Landing? {
+fn Stage.first_deck_met(self, thing: Size, place: Point, approach: Approach) -> Landing? {
   claim if result is some(landing) {
     landing.thing == thing and @is_open_to(thing, landing.carrier)
   }
 
-  claim if result is none {
+  claim if result is none and approach is :falling {
     every solid in @solids {
       not (@is_open_to(thing, solid) and @goes_through(thing, place, solid))
     }
@@ -84,30 +94,14 @@ fn Stage.first_deck_met(self, thing: Size, place: Point) -> Landing? {
   for carrier in @solids {
     deck = @deck_of(carrier)
     from = on_deck(deck, @motions[carrier].previous, @motions[thing].previous.position)
-    crossing = Crossing.of(deck, from, on_deck(deck, @figures[carrier].pose, place)) else continue
+    to = on_deck(deck, @figures[carrier].pose, place)
+    crossing = Crossing.of(deck, from, to, approach) else continue
     if not @may_land(thing, carrier) { continue }
     if first is some(other) and not crossing.is_no_later_than(other.crossing.share) { continue }
     first = Landing { thing, carrier, crossing }
   }
 
   first
-}
-
-// The deck that's under a sliding thing as the ground ends. A later cutout wins a tie.
-fn Stage.deck_at_edge(self, thing: Size, edge: Edge) -> Landing? {
-  claim if result is some(landing) {
-    landing.thing == thing and @is_open_to(thing, landing.carrier)
-  }
-
-  for carrier in reverse @solids {
-    deck = @deck_of(carrier)
-    from = on_deck(deck, @motions[carrier].previous, @motions[thing].previous.position)
-    to = on_deck(deck, @figures[carrier].pose, edge.to)
-    crossing = Crossing.at(deck, from, to, edge.share) else continue
-    if @may_land(thing, carrier) { return Landing { thing, carrier, crossing } }
-  }
-
-  none
 }
 
 fn Stage.deck_of(self, solid: Size) -> Deck {

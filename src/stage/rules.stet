@@ -246,6 +246,6 @@ spec fn Stage.has_dealt_with(self, thing: Int, before: Stage) -> Bool {
   (before.sheds(hold.carrier) or is_moving)
     and @is_released(thing)
     and @motions[thing].fallen_from.has(hold.carrier)
-    and @motions[thing].course is :loose(speed)
-    and is_speed_between(speed, @motions[thing].previous, @figures[thing].pose)
+    and @motions[thing].course is :loose(flight)
+    and is_speed_between(flight.speed, @motions[thing].previous, @figures[thing].pose)
 }
