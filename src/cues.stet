@@ -1,7 +1,7 @@
 // Reads a line such as "at 2 girl walks to 300 400 in 1.5", from after its "at".
 import ./scene { Action, Cue, Cutout, Gait, Goal, Hand, Taker }
 import ./ticks { Span, Tick, in_seconds }
-import ./travel { quickest_hop }
+import ./travel { quickest_step }
 import ./words { Words }
 
 const usual_duration = 50
@@ -25,9 +25,9 @@ fn read_duration(edit words: Words, action: Action) -> Tick {
     :move(_, _) | :turn_to(_) | :turn_by(_) | :turn_around | :swing(_, _) => read_in(edit words)
     :board(_) | :step_off(_) => {
       duration = read_in(edit words)
-      if duration < quickest_hop {
+      if duration < quickest_step {
         fail words.mistake(
-          "a step takes at least {in_seconds(quickest_hop)} s, or it would be a jump"
+          "a step takes at least {in_seconds(quickest_step)} s, or it would be a jump"
         )
       }
 

@@ -517,7 +517,7 @@ test "level walks and hops that take over from each other end on the floor" with
   expect_who(text, CommandResult { stdout })
 }
 
-test "a walk during a step on or off a deck is measured from the step's landing" with scenarios {
+test "a walk during a step on or off a deck is measured from the step's end" with scenarios {
   text = """
     cutout cart at 120 400
       deck 80 at -20

@@ -112,7 +112,7 @@ pub type Action =
   | turn_by(angle: F64)
   | turn_around
   | board(carrier: Size)
-  | step_off(landing: Point)
+  | step_off(foothold: Point)
   | fall_off
   | swing(hand: Hand, to: Point)
   | pick_up(item: Size, taker: Taker)

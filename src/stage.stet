@@ -12,7 +12,7 @@ import ./refusal { Reason, Refusal, check_reach }
 import ./scene { Arm, Cue, Cutout, Deck, Gait, Goal, Hand, Scene, World, is_in_order }
 import ./takers { are_well_chosen, holders_after, is_well_chosen }
 import ./ticks { Span, Tick, Tween, ease, tick_seconds }
-import ./travel { Speed, Stretch, Travel, quickest_hop }
+import ./travel { Speed, Stretch, Travel, quickest_step }
 
 part stage/falling, stage/giving, stage/hands, stage/landing, stage/riding, stage/rules
 
@@ -223,7 +223,7 @@ fn Stage.move_by_itself(edit self, thing: Size) {
       physics.drift(@world, @cutouts[thing], @now, edit figure.pose, edit flight)
     }
 
-    figure.pose = motion.stepped(figure.pose, 0.0, @now)
+    figure.pose = motion.moved_on(figure.pose, 0.0, @now)
   }
 
   figure.facing = motion.facing.at(@now)
@@ -234,10 +234,10 @@ fn Stage.move_by_itself(edit self, thing: Size) {
 }
 
 // Adds a tick of the thing's own move and turn. The move is along axes that have this angle.
-fn Motion.stepped(self, pose: Pose, axes: F64, now: Tick) -> Pose {
+fn Motion.moved_on(self, pose: Pose, axes: F64, now: Tick) -> Pose {
   var position = pose.position
-  if @course is :traveling(travel) { position += rotated(travel.step(now), axes) }
-  Pose { position, angle: pose.angle + @turn.step(now) }
+  if @course is :traveling(travel) { position += rotated(travel.delta(now), axes) }
+  Pose { position, angle: pose.angle + @turn.delta(now) }
 }
 
 // This starts from where things were a tick ago, so it can be done again after a hand has moved.
@@ -263,7 +263,7 @@ fn Stage.follow_carrier(edit self, thing: Size, hold: Hold) {
 
   (from, to) = (@motions[hold.carrier].previous, @figures[hold.carrier].pose)
   motion = @motions[thing]
-  @figures[thing].pose = motion.stepped(motion.previous.carried(from, to), to.angle, @now)
+  @figures[thing].pose = motion.moved_on(motion.previous.carried(from, to), to.angle, @now)
   if @hand_holding(thing) is some(hand) { @figures[thing].pose.position += @way_into(hand, thing) }
 }
 
@@ -366,7 +366,7 @@ fn Stage.perform(edit self, cue: Cue) {
     :turn_by(angle) => @turn_by(cue, angle)
     :turn_around => @turn_around(cue)
     :board(carrier) => @board(cue, carrier)
-    :step_off(landing) => @step_off(cue, landing)
+    :step_off(foothold) => @step_off(cue, foothold)
     :fall_off => @release(cue.subject)
     :swing(hand, to) => @swing(hand, to, cue.span)
     :pick_up(item, taker) => @pick_up(taker.hand, item)

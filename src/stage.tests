@@ -288,7 +288,7 @@ test "other impossible handovers are refused" {
 
 // The furthest that the cutout or one of its hands goes in a tick, until the scene ends or is
 // refused.
-fn longest_step(text: Str, name: Str) -> F64 {
+fn longest_delta(text: Str, name: Str) -> F64 {
   thing = number_of(name, script.parse(text).cutouts)
   var longest = 0.0, before = List<Point>()
   for figures in record(text).frames {
@@ -305,7 +305,7 @@ test "a handover soon after its pick-up is refused until there's time to ease th
   delay = each(0..=30)
   text = playground + "at 1 girl picks up ball\nat 1.{delay.zero_pad(2)} girl hands ball to boy"
   expect refusal_of(text).ends_with(if delay < 10 { late } else { "not refused" })
-  expect longest_step(text, "ball") < 3.2
+  expect longest_delta(text, "ball") < 3.2
 }
 
 test "an empty hand doesn't jump either, but needs little time for a short way" {
@@ -322,12 +322,12 @@ test "a hand doesn't jump toward an event that another comes before" {
     at 1.02 girl hands ball to boy
     """
   expect refusal_of(text) == "at 1.02 s, 'girl hands ball to boy' is refused: {late}"
-  expect longest_step(text, "ball") < 1.0
+  expect longest_delta(text, "ball") < 1.0
 }
 
 test "a hand sets out before the first frame, if it has to" {
   text = playground + "at 0.{each(0..=61).zero_pad(2)} girl picks up ball"
-  expect refusal_of(text) == "not refused" and longest_step(text, "girl") < 2.4
+  expect refusal_of(text) == "not refused" and longest_delta(text, "girl") < 2.4
 }
 
 test "a thing is put on a deck just when some part of the deck is within reach" {
@@ -340,7 +340,7 @@ test "a thing is put on a deck just when some part of the deck is within reach" 
     at 2 girl puts ball on shelf
     """
   if height <= 50 {
-    expect place_of("ball", 220, text).ends_with(" {-height}") and longest_step(text, "ball") < 2.0
+    expect place_of("ball", 220, text).ends_with(" {-height}") and longest_delta(text, "ball") < 2.0
   } else {
     expect refusal_of(text).ends_with("the distance is {height}, and the reach is only 50")
   }
@@ -359,7 +359,7 @@ test "a hand doesn't chase a deck that rides on what it holds" {
 
 test "a putting-down is refused if the hand has no time to get to the deck" {
   text = playground + "at 1 girl picks up ball\nat {each("1", "1.01", "1.15")} girl puts ball on "
-  expect refusal_of(text + "tray").ends_with(late) and longest_step(text + "tray", "ball") < 3.0
+  expect refusal_of(text + "tray").ends_with(late) and longest_delta(text + "tray", "ball") < 3.0
   expect refusal_of(text + "boy").ends_with("there's no deck to stand on")
 }
 
@@ -405,7 +405,7 @@ test "a hand turns back when the deck that it's making for gets onto what it hol
     at 2 girl puts ball on tray
     length 2
     """
-  expect longest_step(text, "ball") < 3.0
+  expect longest_delta(text, "ball") < 3.0
   expect refusal_of(text) == "not refused"
 }
 
@@ -425,7 +425,7 @@ test "however little time a step is given, it takes many frames or the scene is 
   }
 
   // Neither step is longer than 60.
-  expect refusal_of(text) == "not refused" and longest_step(text, "bird") < 6.0
+  expect refusal_of(text) == "not refused" and longest_delta(text, "bird") < 6.0
 }
 
 const toss = playground + """

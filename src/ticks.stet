@@ -41,4 +41,5 @@ pub fn Tween.constant(value: F64) -> Tween {
 
 pub fn Tween.at(self, now: Tick) -> F64 { @from + (@to - @from) * ease(@span.progress(now)) }
 
-pub fn Tween.step(self, now: Tick) -> F64 { @at(now) - @at(now - 1) }
+// How much it changes in the tick that ends now.
+pub fn Tween.delta(self, now: Tick) -> F64 { @at(now) - @at(now - 1) }

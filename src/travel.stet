@@ -9,8 +9,8 @@ const pace_height = 3.0
 const pace_angle = 26.0
 const hop_height_per_length = 0.3
 
-// A thing that changes carriers takes at least this long to get to its landing.
-pub const quickest_hop: Tick = 20
+// A step on or off a deck takes at least this long, and a thing that's put down takes just as long.
+pub const quickest_step: Tick = 20
 
 // In stage units and degrees a second.
 pub data Speed { velocity: Point, spin: F64 }
@@ -31,7 +31,7 @@ pub data Stretch {
   launch: Point = origin,  // A velocity to start with. It bends the path, but doesn't move its end.
 }
 
-fn Stretch.step(self, now: Tick) -> Point {
+fn Stretch.delta(self, now: Tick) -> Point {
   if now > @span.end { origin } else { @covered(now) - @covered(now - 1) }
 }
 
@@ -60,7 +60,7 @@ fn Stretch.paces(self) -> F64 { (@shift.length() / pace_length).ceil() }
 // A thing's mark is where it would be with no bounce, and with its arrival finished. Moves are
 // measured from the mark, and the thing is back on it at the end.
 pub type Travel {
-  arrival: Stretch? = none,  // This is the way to a landing, after a change of carrier.
+  arrival: Stretch? = none,  // This is the way to a foothold, after a change of carrier.
   arrival_end: Tick = 0,     // This is kept even if a move to a place has replaced the arrival.
   move: Move? = none,
 }
@@ -103,8 +103,8 @@ pub fn Travel.has_move(self) -> Bool { @move is not none }
 pub fn Travel.end(self) -> Tick { max(@arrival?.span.end else 0, @move?.end() else 0) }
 
 // How far it goes in the tick that ends now.
-pub fn Travel.step(self, now: Tick) -> Point {
-  (@arrival?.step(now) else origin) + (@move?.step(now) else origin)
+pub fn Travel.delta(self, now: Tick) -> Point {
+  (@arrival?.delta(now) else origin) + (@move?.delta(now) else origin)
 }
 
 pub fn Travel.way_to_mark(self, now: Tick) -> Point {
@@ -119,7 +119,9 @@ pub fn Travel.leg_angle(self, now: Tick) -> F64 {
 
 fn Move.end(self) -> Tick { max(@stretch.span.end, @catch_up?.span.end else 0) }
 
-fn Move.step(self, now: Tick) -> Point { @stretch.step(now) + (@catch_up?.step(now) else origin) }
+fn Move.delta(self, now: Tick) -> Point {
+  @stretch.delta(now) + (@catch_up?.delta(now) else origin)
+}
 
 // The thing and its mark end up together, so they're as far apart as their remaining ways.
 fn Move.way_to_mark(self, now: Tick) -> Point {

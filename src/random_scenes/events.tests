@@ -83,7 +83,7 @@ fn targets_of(figure: Figure, owner: Figure, arm: Size) -> List<Point> {
   )
 }
 
-// The item changes carriers in the third of these four frames. Nobody's step grows by more than
+// The item changes carriers in the third of these four frames. Nobody's speed grows by more than
 // easing explains, apart from what the change itself adds: a hand's owner gives the item its own
 // speed at once, and the item swaps its own spin for its new carrier's.
 fn check_no_jump(frames: [List<Figure>], item: Size, hold: Hold?) {
@@ -102,10 +102,10 @@ fn check_no_jump(frames: [List<Figure>], item: Size, hold: Hold?) {
   spins = [1, 2].map(i => frames[i + 1][item].pose.angle - frames[i][item].pose.angle)
   expect spins[1].abs() <= max(spins[0].abs(), carrier_spin.abs()) + easing
   for thing, figure in now {
-    steps = [0, 1, 2].map(i => frames[i + 1][thing].pose.position - frames[i][thing].pose.position)
+    deltas = [0, 1, 2].map(i => frames[i + 1][thing].pose.position - frames[i][thing].pose.position)
     swing = (spins[1] - spins[0]).abs().to_radians() * (figure.pose.position - pivot).length()
-    expect steps[1].length() <= steps[0].length() + easing
-    expect steps[2].length() <= steps[1].length() + easing + push + swing
+    expect deltas[1].length() <= deltas[0].length() + easing
+    expect deltas[2].length() <= deltas[1].length() + easing + push + swing
   }
 }
 

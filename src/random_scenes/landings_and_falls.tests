@@ -55,8 +55,8 @@ fn any_scene(seed: u64) -> Text {
   with_random_cues(edit rng, cast, 60, [0, 0, 1, 5, 20, 40], any_sentence)
 }
 
-// A flying thing has yet to touch the ground, so its next step is known.
-type State = other | moving(until: Tick) | flying(step: Point) | grounded
+// A flying thing has yet to touch the ground, so its next delta is known.
+type State = other | moving(until: Tick) | flying(delta: Point) | grounded
 
 // The way that a rider would go across its deck, if its step had finished first.
 type Plan { cue: Cue, from: F64, to: F64, step_end: Tick }
@@ -127,20 +127,20 @@ fn Watch.check_released(self, thing: Size, known: Thing) {
     expect decks.all(deck => @meeting(thing, known.barred, deck, to) is none)
   }
 
-  :flying(step) = known.state else return
+  :flying(delta) = known.state else return
   if hold is not none and @may_deck_move_again(thing) { return }
 
-  to_ground = if step.y > 0.0 { max(ground_y - from.y, 0.0) / step.y } else { 2.0 }
+  to_ground = if delta.y > 0.0 { max(ground_y - from.y, 0.0) / delta.y } else { 2.0 }
   var first: (Size, Point)? = none, soonest = min(to_ground, 1.0)
   for deck in decks {
-    (share, place) = @meeting(thing, known.barred, deck, from + step) else continue
+    (share, place) = @meeting(thing, known.barred, deck, from + delta) else continue
     if share <= soonest + 1e-9 { (first, soonest) = ((deck, place), share) }
   }
 
   if first is some((deck, place)) {
     expect hold == Hold { carrier: deck } and (@after.place_on(deck, thing) - place).length() < 1e-4
   } else if to_ground > 1.0 + hair {
-    expect hold is none and (from + step - to).length() < 1e-4
+    expect hold is none and (from + delta - to).length() < 1e-4
   }
 }
 
@@ -178,16 +178,16 @@ fn Watch.across(self, hold: Hold?, thing: Size) -> F64 {
 
 fn Watch.follow(self, thing: Size, falls: Bool, edit known: Thing) {
   place = @after.poses[thing].position
-  step = place - @before.poses[thing].position
+  delta = place - @before.poses[thing].position
   pull = point(0.0, @scene.world.gravity * 1e-4)
   if known.state is :flying(_) {
-    known.state = if place.y < ground_y { :flying(step + pull) } else { :grounded }
+    known.state = if place.y < ground_y { :flying(delta + pull) } else { :grounded }
   }
 
   var hold = @after.holds[thing]
   if hold != @before.holds[thing] {
     known.plan = none
-    known.state = if falls { :flying(step + pull / 2.0) } else { :other }
+    known.state = if falls { :flying(delta + pull / 2.0) } else { :other }
     if @solid_of(@before.holds[thing]) is some(deck) { known.barred.push(deck) }
   }
 
@@ -206,11 +206,11 @@ fn Watch.follow(self, thing: Size, falls: Bool, edit known: Thing) {
     }
 
     if cue.thing_passed() != thing { continue }
-    known.state = if cue.action is :fall_off { :flying(step + pull / 2.0) } else { :other }
+    known.state = if cue.action is :fall_off { :flying(delta + pull / 2.0) } else { :other }
     if cue.action is :fall_off and @solid_of(hold) is some(deck) { known.barred.push(deck) }
     hold = if cue.action is :board(carrier) | :put_on(_, carrier) { Hold { carrier } } else { none }
-    landing = @across(hold, thing).clamp(-half_width, half_width)
-    known.plan = Plan { cue, from: landing, to: landing, step_end: max(cue.span.end, @now + 20) }
+    foothold = @across(hold, thing).clamp(-half_width, half_width)
+    known.plan = Plan { cue, from: foothold, to: foothold, step_end: max(cue.span.end, @now + 20) }
   }
 
   known.barred.retain(deck => @after.place_on(deck, thing).y > hair - 1.0)

@@ -128,7 +128,7 @@ test "moves take over without a jump, and end where they would with no bounce" (
   Opening(cast + cue, is_aboard).check(moves)
 }
 
-// A run-up gives her speed, which can carry her past her landing.
+// A run-up gives her speed, which can carry her past her foothold.
 fn boarding(run_up: i8, ticks: Tick) -> Text {
   cast + "at 0.9 girl glides by {run_up} 0 in 0.1\nat 1 girl boards cart in {in_seconds(ticks)}"
 }

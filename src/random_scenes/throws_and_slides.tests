@@ -53,7 +53,7 @@ fn entry(grounds: [Ground], from: Point, to: Point) -> (F64, Bool)? {
   entries.min_by(((share, _)) => share)
 }
 
-// The grounds include the stage's foot, and the pull is what gravity adds to each tick's step.
+// The grounds include the stage's foot, and the pull is what gravity adds to each tick's delta.
 type Flight { grounds: List<Ground>, pull: Point, places: List<Point> }
 
 fn Flight.new(text: Str) -> Flight {
@@ -75,20 +75,20 @@ fn Flight.check_stays_out(self) {
 }
 
 fn Flight.check_first_bounce(self) {
-  var step = @places[1] - @places[0] - @pull / 2.0
+  var delta = @places[1] - @places[0] - @pull / 2.0
   for now in 2..@places.size - 1 {
-    step += @pull
+    delta += @pull
     (from, to, next) = (@places[now - 1], @places[now], @places[now + 1])
-    (share, is_side) = entry(@grounds, from, from + step) else {
-      expect (from + step - to).length() < hair
+    (share, is_side) = entry(@grounds, from, from + delta) else {
+      expect (from + delta - to).length() < hair
       continue
     }
 
     if is_side {
-      expect to.x == from.x and (next.x - to.x) * step.x <= 0.0
+      expect to.x == from.x and (next.x - to.x) * delta.x <= 0.0
     } else {
-      expect ((from + step * share).y - to.y).abs() < 2.0 * hair
-      if step.y > 3.0 * @pull.y + 1.0 { expect next.y < to.y }
+      expect ((from + delta * share).y - to.y).abs() < 2.0 * hair
+      if delta.y > 3.0 * @pull.y + 1.0 { expect next.y < to.y }
     }
 
     return

@@ -42,7 +42,7 @@ fn Stage.must_fall(self, thing: Size) -> Bool {
   // The hop of an arrival doesn't count, so its mark has to be beyond that end too. It doesn't fall
   // on its way inward, since that speed could take it back aboard.
   mark = place + travel.way_to_mark(@now)
-  is_outward = travel.step(@now).x * place.x > 0.0
+  is_outward = travel.delta(@now).x * place.x > 0.0
   is_beyond_ends(deck, mark) and mark.x * place.x > 0.0 and (is_outward or @now == travel.end())
 }
 

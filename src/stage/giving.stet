@@ -85,13 +85,13 @@ fn Stage.hand_over(edit self, owner: Size, item: Size, taker: Hand) {
 // Where a hand has to be for the item that it holds to stand on the carrier's deck.
 fn Stage.setting_place(self, item: Size, carrier: Size, deck: Deck) -> Point {
   base = @figures[item].pose.position
-  @landing_on(carrier, deck, base) + (@grip_of(item) - base)
+  @nearest_on_deck(carrier, deck, base) + (@grip_of(item) - base)
 }
 
 // The least that the arm has to reach for the item to stand anywhere on the deck.
 fn Stage.distance_to_deck(self, hand: Hand, item: Size, carrier: Size, deck: Deck) -> F64 {
   base = @shoulder_of(hand) - (@grip_of(item) - @figures[item].pose.position)
-  (@landing_on(carrier, deck, base) - base).length()
+  (@nearest_on_deck(carrier, deck, base) - base).length()
 }
 
 fn Stage.put_on(edit self, owner: Size, item: Size, carrier: Size) {
@@ -103,12 +103,12 @@ fn Stage.put_on(edit self, owner: Size, item: Size, carrier: Size) {
 
   // A hand that has had its time may still trail the deck a little, and the item hops the rest.
   base = @figures[item].pose.position
-  landing = @landing_on(carrier, deck, base)
+  foothold = @nearest_on_deck(carrier, deck, base)
   motion = @motions[hand.owner].hands[hand.arm]
   has_had_time = motion.errand is :setting_down(_, _, _) and motion.span.end <= @now
-  if not (has_had_time or (landing - base).length() <= slack) { fail Reason.hand_late }
+  if not (has_had_time or (foothold - base).length() <= slack) { fail Reason.hand_late }
 
   @send_back(hand)
   @change_carrier(item, Hold { carrier })
-  @settle(item, landing, Span { start: @now, end: @now + quickest_hop })
+  @settle(item, foothold, Span { start: @now, end: @now + quickest_step })
 }

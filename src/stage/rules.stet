@@ -129,12 +129,12 @@ spec fn Stage.follows_carrier(self, thing: Int) -> Bool {
   (was, carrier) = (@motions[hold.carrier].previous, @figures[hold.carrier])
   fixed = carrier.pose.to_stage(was.from_stage(motion.previous.position))
   base = if motion.course is :traveling(travel) {
-    fixed + rotated(travel.step(@now), carrier.pose.angle)
+    fixed + rotated(travel.delta(@now), carrier.pose.angle)
   } else {
     fixed
   }
 
-  angle = motion.previous.angle + (carrier.pose.angle - was.angle) + motion.turn.step(@now)
+  angle = motion.previous.angle + (carrier.pose.angle - was.angle) + motion.turn.delta(@now)
   arm = hold.hand else return identical(figure.pose, Pose { position: base, angle })
   arms = @cutouts[hold.carrier].arms
   if arm >= arms.size or arm >= carrier.hands.size { return false }
