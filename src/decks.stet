@@ -27,7 +27,18 @@ pub const catching_depth = 2.0 * slack
 
 pub fn is_well_above(place: Point) -> Bool { place.y <= slack - clearance }
 
-pub fn is_beyond_ends(deck: Deck, place: Point) -> Bool { place.x.abs() > deck.width / 2.0 + slack }
+fn is_beyond_ends(deck: Deck, place: Point) -> Bool { place.x.abs() > deck.width / 2.0 + slack }
+
+pub type End = left | right
+
+// The end that a place is beyond, if it's beyond either.
+pub fn end_passed(deck: Deck, place: Point) -> End? {
+  if is_beyond_ends(deck, place) { end_toward(place) } else { none }
+}
+
+pub fn end_toward(direction: Point) -> End? {
+  if direction.x < 0.0 { :left } else if direction.x > 0.0 { :right } else { none }
+}
 
 // A thing lands by falling through a deck, or by being on it when the ground that it's sliding
 // along ends, after this share of its way.

@@ -2,7 +2,7 @@
 import ./carriers { Carriers, Hold, is_in_hand }
 import ./contact { Contact }
 import ./decks {
-  Approach, Crossing, check_tilt, is_beyond_ends, is_too_steep, is_well_above, on_deck,
+  Approach, Crossing, check_tilt, end_passed, end_toward, is_too_steep, is_well_above, on_deck,
 }
 import ./figure { Figure }
 import ./geometry { Point, Pose, mirrored, origin, point, rotated, slack, tilt }

@@ -57,58 +57,68 @@ fn Stretch.covered(self, now: Tick) -> Point {
 // A whole number, so that a walk ends with both feet down.
 fn Stretch.paces(self) -> F64 { (@shift.length() / pace_length).ceil() }
 
-// A thing's mark is where it would be with no bounce, and with its arrival finished. Moves are
-// measured from the mark, and the thing is back on it at the end.
+// A thing's arrival on a new carrier, and the latest move that has taken over since.
+//
+// Its mark is where it would be with no bounce, and with its arrival finished. Moves are measured
+// from the mark, and the thing is back on it at the end.
 pub type Travel {
-  arrival: Stretch? = none,  // This is the way to a foothold, after a change of carrier.
-  arrival_end: Tick = 0,     // This is kept even if a move to a place has replaced the arrival.
+  arrival: Stretch = standstill,  // This is a step, or the end of a putting-down or a landing.
   move: Move? = none,
 }
 
-type Move {
-  stretch: Stretch,
-  mark_shift: Point,          // The mark goes this far during the stretch.
-  catch_up: Stretch? = none,  // This makes up for the move before, which was off its mark.
-}
+// A move may take over while the thing is off its mark, and then has that gap to close.
+type Move { stretch: Stretch, gap: Gap }
 
-pub fn Travel.arriving(stretch: Stretch) -> Travel {
-  Travel { arrival: stretch, arrival_end: stretch.span.end }
-}
+type Gap =
+  | included(Point)  // A move to a place starts from the thing, so its stretch covers the gap.
+  | added(Stretch)   // A move by an amount is only that amount, so this runs alongside it.
 
-pub fn Travel.moving(stretch: Stretch) -> Travel {
-  Travel { move: Move { stretch, mark_shift: stretch.shift } }
-}
+const standstill = Stretch { span: Span { start: 0, end: 0 }, gait: :moves, shift: origin }
 
-// A move to a place takes over. Its shift is measured from the thing, so it goes straight there.
+pub fn Travel.arriving(stretch: Stretch) -> Travel { Travel { arrival: stretch } }
+
+pub fn Travel.moving(stretch: Stretch) -> Travel { Travel {}.then_by(stretch) }
+
+// The thing goes straight to the place, and its arrival goes no further. The arrival's time still
+// counts, if a move by an amount takes over next.
 pub fn Travel.then_to(self, stretch: Stretch) -> Travel {
-  mark_shift = stretch.shift - @way_to_mark(stretch.span.start)
-  Travel { ..self, arrival: none, move: Move { stretch, mark_shift } }
+  Travel {
+    arrival: Stretch { ..standstill, span: @arrival.span },
+    move: Move { stretch, gap: :included(@way_to_mark(stretch.span.start)) },
+  }
 }
 
-// A move by an amount takes over, and is added to the arrival. The thing catches up by the time
-// that either move is to end, but a quick move doesn't hurry an arrival.
+// The arrival goes on. The gap that the last move left is closed by the time that either move is to
+// end, but a quick move doesn't hurry an arrival.
 pub fn Travel.then_by(self, stretch: Stretch) -> Travel {
   Span { start, end } = stretch.span
   catch_up = @move.map(last => Stretch {
-    span: Span { start, end: max(min(last.stretch.span.end, end), @arrival_end) },
+    span: Span { start, end: max(min(last.stretch.span.end, end), @arrival.span.end) },
     gait: :moves,
     shift: last.way_to_mark(start),
   })
 
-  Travel { ..self, move: Move { stretch, mark_shift: stretch.shift, catch_up } }
+  Travel { ..self, move: Move { stretch, gap: :added(catch_up else standstill) } }
 }
 
 pub fn Travel.has_move(self) -> Bool { @move is not none }
 
-pub fn Travel.end(self) -> Tick { max(@arrival?.span.end else 0, @move?.end() else 0) }
+// When the thing stops. A gap is always closed by then.
+pub fn Travel.end(self) -> Tick {
+  move = @move else return @arrival.span.end
+  match move.gap {
+    :included(_) => move.stretch.span.end
+    :added(_) => max(move.stretch.span.end, @arrival.span.end)
+  }
+}
 
 // How far it goes in the tick that ends now.
 pub fn Travel.delta(self, now: Tick) -> Point {
-  (@arrival?.delta(now) else origin) + (@move?.delta(now) else origin)
+  @arrival.delta(now) + (@move?.delta(now) else origin)
 }
 
 pub fn Travel.way_to_mark(self, now: Tick) -> Point {
-  (@arrival?.remaining(now) else origin) + (@move?.way_to_mark(now) else origin)
+  @arrival.remaining(now) + (@move?.way_to_mark(now) else origin)
 }
 
 pub fn Travel.leg_angle(self, now: Tick) -> F64 {
@@ -117,14 +127,25 @@ pub fn Travel.leg_angle(self, now: Tick) -> F64 {
   pace_angle * (pi * stretch.paces() * stretch.share(now)).sin()
 }
 
-fn Move.end(self) -> Tick { max(@stretch.span.end, @catch_up?.span.end else 0) }
-
 fn Move.delta(self, now: Tick) -> Point {
-  @stretch.delta(now) + (@catch_up?.delta(now) else origin)
+  match @gap {
+    :included(_) => @stretch.delta(now)
+    :added(catch_up) => @stretch.delta(now) + catch_up.delta(now)
+  }
 }
 
 // The thing and its mark end up together, so they're as far apart as their remaining ways.
-fn Move.way_to_mark(self, now: Tick) -> Point {
-  remaining = @stretch.remaining(now) + (@catch_up?.remaining(now) else origin)
-  remaining - (@mark_shift - @mark_shift * @stretch.share(now))
+fn Move.way_to_mark(self, now: Tick) -> Point { @remaining(now) - @remaining_for_mark(now) }
+
+fn Move.remaining(self, now: Tick) -> Point {
+  match @gap {
+    :included(_) => @stretch.remaining(now)
+    :added(catch_up) => @stretch.remaining(now) + catch_up.remaining(now)
+  }
+}
+
+// The mark has no gap to close, and doesn't bounce.
+fn Move.remaining_for_mark(self, now: Tick) -> Point {
+  whole = if @gap is :included(gap) { @stretch.shift - gap } else { @stretch.shift }
+  whole - whole * @stretch.share(now)
 }

@@ -31,19 +31,23 @@ fn Stage.drop_riders(edit self) {
 fn Stage.must_fall(self, thing: Size) -> Bool {
   solid = @solid_under(thing) else return false
   (deck, pose) = (@deck_of(solid), @figures[solid].pose)
-  if is_too_steep(deck, pose.angle) { return true }
+  is_too_steep(deck, pose.angle) or @has_moved_off(thing, deck, pose)
+}
 
-  :traveling(travel) = @motions[thing].course else return false
+// Whether a move of the rider's own has taken it off a deck whose cutout has this pose.
+fn Stage.has_moved_off(self, rider: Size, deck: Deck, pose: Pose) -> Bool {
+  :traveling(travel) = @motions[rider].course else return false
   if not travel.has_move() or @now > travel.end() { return false }
 
-  place = on_deck(deck, pose, @figures[thing].pose.position)
-  if not is_beyond_ends(deck, place) { return false }
+  place = on_deck(deck, pose, @figures[rider].pose.position)
+  end = end_passed(deck, place) else return false
 
-  // The hop of an arrival doesn't count, so its mark has to be beyond that end too. It doesn't fall
-  // on its way inward, since that speed could take it back aboard.
+  // A step doesn't count, so the rider's mark has to be beyond that end too.
   mark = place + travel.way_to_mark(@now)
-  is_outward = travel.delta(@now).x * place.x > 0.0
-  is_beyond_ends(deck, mark) and mark.x * place.x > 0.0 and (is_outward or @now == travel.end())
+  if end_passed(deck, mark) != end { return false }
+
+  // It doesn't fall on its way inward, since that speed could take it back aboard.
+  end_toward(travel.delta(@now)) == end or @now == travel.end()
 }
 
 // This goes by the last frame, since a thing that's well above a deck may be below it a tick later.
