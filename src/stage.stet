@@ -14,8 +14,10 @@ import ./takers { are_well_chosen, holders_after, is_well_chosen }
 import ./ticks { Span, Tick, Tween, ease, tick_seconds }
 import ./travel { Speed, Stretch, Travel, quickest_step }
 
-part stage/advancing, stage/falling, stage/giving, stage/hands, stage/landing, stage/performing
-part stage/riding, stage/rules
+part stage/advancing, stage/landing, stage/falling
+part stage/performing, stage/riding, stage/holding, stage/giving, stage/swinging
+part stage/errands, stage/arms
+part stage/rules
 
 // Each list but `solids` has an item for each of the scene's cutouts.
 pub type Stage {

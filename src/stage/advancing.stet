@@ -29,6 +29,33 @@ fn Stage.advance(edit self, now: Tick) {
   _ = @move_hands(:fetching)
 }
 
+fn Stage.move_giving_hands(edit self, carriers_first: [Size]) {
+  proved require @carriers.is_carriers_first(carriers_first) and @all_follow_carriers()
+  claim @all_follow_carriers()
+
+  if @count_hands(:setting_down) > 0 {
+    _ = @move_hands(:setting_down)
+    @carry_along(carriers_first)
+  }
+
+  @move_offering_hands(carriers_first)
+}
+
+// A giver or a taker may itself be in a giving hand, so offers are made again until they settle.
+// `bring` lets no hands chase each other in a circle, so each round settles at least one more.
+fn Stage.move_offering_hands(edit self, carriers_first: [Size]) {
+  proved require @carriers.is_carriers_first(carriers_first) and @all_follow_carriers()
+  claim @all_follow_carriers()
+
+  for _ in 0..@count_hands(:offering) {
+    invariant @all_follow_carriers()
+
+    has_moved = @move_hands(:offering)
+    @carry_along(carriers_first)
+    if not has_moved { break }
+  }
+}
+
 // A thing that's carried gets its new pose later, once its carrier has one.
 fn Stage.move_by_itself(edit self, thing: Size) {
   edit figure = @figures[thing]

@@ -25,26 +25,6 @@ table kind_of(errand: Errand) -> ErrandKind {
   :setting_down(_, _, _) => :setting_down
 }
 
-// The movement of a hand's resting place, measured from the shoulder.
-type Swing { span: Span, from: Place, to: Point }
-
-// A point as the cutout is drawn, and a shift to the right that isn't mirrored with it.
-type Place { drawn: Point, aside: F64 = 0.0 }
-
-fn Swing.at(self, now: Tick) -> Place {
-  eased = ease(@span.progress(now))
-  Place { drawn: @from.drawn.mix(@to, eased), aside: @from.aside * (1.0 - eased) }
-}
-
-fn Place.offset(self, facing: F64) -> Point { mirrored(@drawn, facing) + point(@aside, 0.0) }
-
-// A cutout is narrower while it turns around, so the point of its drawing that's under a hand may
-// be far beyond reach, or not exist. The hand's way across is then left unmirrored.
-fn Place.of_hand(offset: Point, facing: F64) -> Place {
-  drawn = mirrored(offset, if facing.abs() < 1.0 - slack { 0.0 } else { facing })
-  Place { drawn, aside: offset.x - drawn.x * facing }
-}
-
 fn HandMotion.new(arm: Arm) -> HandMotion {
   (span, from) = (Span { start: 0, end: 0 }, arm.rest)
   rest = Swing { span, from: Place { drawn: from }, to: from }
@@ -52,28 +32,6 @@ fn HandMotion.new(arm: Arm) -> HandMotion {
 }
 
 fn HandMotion.is_coming_back(self, now: Tick) -> Bool { @errand is :resting and now < @span.end }
-
-fn hold_in(hand: Hand) -> Hold { Hold { carrier: hand.owner, hand: hand.arm } }
-
-fn Stage.hand_holding(self, item: Size) -> Hand? {
-  hold = try @carriers.holds[item]
-  Hand { owner: hold.carrier, arm: try hold.hand }
-}
-
-fn Stage.is_full(self, hand: Hand) -> Bool { @carriers.holds.has(hold_in(hand)) }
-
-fn Stage.reach_of(self, hand: Hand) -> F64 { @cutouts[hand.owner].arms[hand.arm].reach }
-
-fn Stage.shoulder_of(self, hand: Hand) -> Point {
-  @figures[hand.owner].to_stage(@cutouts[hand.owner].arms[hand.arm].shoulder)
-}
-
-fn Stage.palm_of(self, hand: Hand) -> Point {
-  figure = @figures[hand.owner]
-  @shoulder_of(hand) + rotated(figure.hands[hand.arm], figure.pose.angle)
-}
-
-fn Stage.grip_of(self, item: Size) -> Point { @figures[item].to_stage(@cutouts[item].grip) }
 
 // Sends hands toward the cues that are coming up. A hand that's busy starts as soon as it's free.
 fn Stage.prepare(edit self, upcoming: [Cue]) {
@@ -107,13 +65,47 @@ fn Stage.is_idle(self, hand: Hand) -> Bool {
   @motions[hand.owner].hands[hand.arm].errand is :resting
 }
 
-fn Stage.is_swinging(self, hand: Hand) -> Bool {
-  motion = @motions[hand.owner].hands[hand.arm]
-  @is_idle(hand) and not motion.is_coming_back(@now) and @now < motion.rest.span.end
-}
-
 fn Stage.fetch(edit self, hand: Hand, item: Size, due: Tick) {
   if @is_idle(hand) and not @is_full(hand) { @send(hand, :fetching(item), due) }
+}
+
+// For each thing that's on its way to someone, who that is.
+type Receivers = Map<Size, Size>
+
+// Sends the hand that holds the item on an errand, if the giver has it yet. It holds back while
+// the receiver trails the item, since it would only push the receiver ahead of it.
+fn Stage.bring(
+  edit self,
+  cue: Cue,
+  item: Size,
+  receiver: Size,
+  errand: Errand,
+  edit receivers: Receivers,
+) {
+  proved require errand is not :fetching(_)
+
+  hand = @hand_of(cue.subject, item) else return
+  if @trails(receiver, item, receivers) {
+    if not @is_idle(hand) { @send_back(hand) }
+    return
+  }
+
+  receivers[item] = receiver
+  if @is_idle(hand) { @send(hand, errand, cue.span.start) }
+}
+
+// Whether moving the leader moves the thing, through any chain of carriers and receivers.
+fn Stage.trails(self, thing: Size, leader: Size, receivers: Receivers) -> Bool {
+  var waiting: List<Size> = [thing], seen = Set<Size>()
+  while waiting.pop() is some(link) {
+    if link == leader { return true }
+    if seen.has(link) { continue }
+    seen.add(link)
+    if @carriers.holds[link] is some(hold) { waiting.push(hold.carrier) }
+    if receivers.get(link) is some(receiver) { waiting.push(receiver) }
+  }
+
+  false
 }
 
 // A hand that can't get there by the time that it's due arrives late, and doesn't jump. At the
@@ -186,64 +178,4 @@ fn Stage.goal_of(self, hand: Hand, errand: Errand) -> Point {
     :offering(taker) => @stretch_toward(hand, @meeting_place(hand, taker))
     :setting_down(item, carrier, deck) => @stretch_toward(hand, @setting_place(item, carrier, deck))
   }
-}
-
-// The offset from the shoulder that brings a hand as near as it can get to a place on the stage.
-fn Stage.stretch_toward(self, hand: Hand, place: Point) -> Point {
-  offset = rotated(place - @shoulder_of(hand), -@figures[hand.owner].pose.angle)
-  (distance, reach) = (offset.length(), @reach_of(hand))
-  if distance > reach { offset * (reach / distance) } else { offset }
-}
-
-// The shift that would put the item's grip in the hand.
-fn Stage.way_into(self, hand: Hand, item: Size) -> Point { @palm_of(hand) - @grip_of(item) }
-
-fn Stage.distance_to(self, hand: Hand, item: Size) -> F64 {
-  (@grip_of(item) - @shoulder_of(hand)).length()
-}
-
-fn Stage.pick_up(edit self, hand: Hand, item: Size) {
-  if @is_full(hand) { fail Reason.hand_full }
-  check_reach(@distance_to(hand, item), @reach_of(hand))
-  @grasp(hand, item)
-}
-
-// The event is within reach, so a hand that isn't on the item has only lacked time.
-fn Stage.grasp(edit self, hand: Hand, item: Size) {
-  proved require not @is_full(hand)
-
-  if @carriers.moves_with(hand.owner, item) { fail Reason.would_carry_itself }
-  if not @is_on(hand, item) { fail Reason.hand_late }
-  @send_back(hand)
-  @change_carrier(item, hold_in(hand))
-}
-
-fn Stage.is_on(self, hand: Hand, item: Size) -> Bool {
-  @way_into(hand, item).length() <= 2.0 * slack
-    and @distance_to(hand, item) <= @reach_of(hand) + slack
-}
-
-fn Stage.hand_of(self, owner: Size, item: Size) -> Hand? {
-  hand = try @hand_holding(item)
-  if hand.owner == owner { hand } else { none }
-}
-
-fn Stage.let_go(edit self, owner: Size, item: Size) {
-  if @hand_of(owner, item) is none { fail Reason.not_held }
-  @release(item)
-}
-
-// A swing takes over from a hand that's coming back. One that's on its way to an event keeps going.
-fn Stage.swing(edit self, hand: Hand, to: Point, span: Span) {
-  offset = to - @cutouts[hand.owner].arms[hand.arm].shoulder
-  check_reach(offset.length(), @reach_of(hand))
-  figure = @figures[hand.owner]
-  edit motion = @motions[hand.owner].hands[hand.arm]
-  var from = motion.rest.at(@now)
-  if motion.is_coming_back(@now) {
-    from = Place.of_hand(figure.hands[hand.arm], figure.facing)
-    motion.span.end = @now
-  }
-
-  motion.rest = Swing { span, from, to: offset }
 }
