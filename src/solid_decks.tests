@@ -167,6 +167,21 @@ test "a handover at full stretch works just as the giver lands" {
   expect last_change(text + solid("cart", "120 300")) == "1.58 s: fish is held by dog (paw)"
 }
 
+test "a landing elsewhere doesn't move a hand that's putting a thing down" {
+  text = """
+    cutout girl at 500 0
+      arm right tan 4 from 0 0 to 40 0 reach 50
+    cutout box at 540 0
+    cutout shelf at 500 -48
+      deck 200 at 0
+    at 0 girl picks up box
+    at 1.8 girl puts box on shelf
+
+    """
+  time = each(158, 200)
+  expect figure_of("box", time, text + orchard) == figure_of("box", time, text)
+}
+
 test "a move at the time of a landing is measured from the deck" {
   expect place_of("apple", 300, orchard + "at 1.58 apple moves to 0 0") == "120 300"
 }

@@ -24,21 +24,26 @@ fn Stage.advance(edit self, now: Tick) {
 
   _ = @move_hands(:resting)
   order = @carriers.carriers_first()
-  @carry_along(order)
-  @move_giving_hands(order)
-  _ = @move_hands(:fetching)
-}
-
-fn Stage.move_giving_hands(edit self, carriers_first: [Size]) {
-  proved require @carriers.is_carriers_first(carriers_first) and @all_follow_carriers()
-  claim @all_follow_carriers()
-
   if @count_hands(:setting_down) > 0 {
+    @carry_along(order)
     _ = @move_hands(:setting_down)
-    @carry_along(carriers_first)
   }
 
+  @move_followers(order)
+}
+
+// Moves what's carried, and the hands that have to meet it exactly. Each goes to a place that the
+// others decide, so a landing can do this again in the same tick.
+//
+// A hand that's setting a thing down isn't among them. It aims from where it has brought the thing,
+// so each landing anywhere on the stage would move it further. `put_on` lets it trail its deck.
+fn Stage.move_followers(edit self, carriers_first: [Size]) {
+  proved require @carriers.is_carriers_first(carriers_first)
+  claim @all_follow_carriers()
+
+  @carry_along(carriers_first)
   @move_offering_hands(carriers_first)
+  _ = @move_hands(:fetching)
 }
 
 // A giver or a taker may itself be in a giving hand, so offers are made again until they settle.

@@ -133,8 +133,5 @@ fn Stage.land(edit self, landing: Landing) {
     to: 0.0,
   }
 
-  order = @carriers.carriers_first()
-  @carry_along(order)
-  @move_offering_hands(order)
-  _ = @move_hands(:fetching)
+  @move_followers(@carriers.carriers_first())
 }
