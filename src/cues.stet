@@ -1,5 +1,6 @@
 // Reads a line such as "at 2 girl walks to 300 400 in 1.5", from after its "at".
-import ./scene { Action, Cue, Cutout, Gait, Goal, Hand, Taker }
+import ./scene { Action, Cutout, Gait, Goal, Hand }
+import ./takers { Draft, DraftAction, DraftTaker, OtherAction }
 import ./ticks { Span, Tick, in_seconds }
 import ./travel { quickest_step }
 import ./words { Words }
@@ -9,15 +10,15 @@ const usual_duration = 50
 // The cutouts that a cue can mention.
 pub data Cast { numbers: read Map<Text, Size>, cutouts: [Cutout] }
 
-pub fn read_cue(edit words: Words, cast: Cast) -> Cue {
+pub fn read_cue(edit words: Words, cast: Cast) -> Draft {
   claim if succeeds { result.span.start >= 0 }
 
   start = words.time()
   sentence = words.unread()
   subject = read_thing(edit words, cast)
   action = read_action(edit words, cast, subject)
-  duration = read_duration(edit words, action)
-  Cue { line: words.line, sentence, span: Span { start, end: start + duration }, subject, action }
+  duration = if action is :other(other) { read_duration(edit words, other) } else { 0 }
+  Draft { line: words.line, sentence, span: Span { start, end: start + duration }, subject, action }
 }
 
 fn read_duration(edit words: Words, action: Action) -> Tick {
@@ -45,17 +46,7 @@ fn read_thing(edit words: Words, cast: Cast) -> Size {
   words.next("the name of a cutout above", word => cast.numbers.get(word))
 }
 
-fn read_action(edit words: Words, cast: Cast, subject: Size) -> Action {
-  if words.eat("turns around") { return :turn_around }
-  if words.eat("turns to") { return :turn_to(words.number()) }
-  if words.eat("turns by") { return :turn_by(words.number()) }
-  if words.eat("steps aboard") or words.eat("boards") {
-    return :board(read_thing(edit words, cast))
-  }
-
-  if words.eat("steps off to") { return :step_off(words.point()) }
-  if words.eat("falls off") { return :fall_off }
-  if words.eat("lets go of") { return :let_go(read_thing(edit words, cast)) }
+fn read_action(edit words: Words, cast: Cast, subject: Size) -> DraftAction {
   if words.eat("picks up") {
     return :pick_up(read_thing(edit words, cast), read_taker(edit words, "with", cast, subject))
   }
@@ -67,6 +58,20 @@ fn read_action(edit words: Words, cast: Cast, subject: Size) -> Action {
     return :hand_over(item, read_taker(edit words, "into", cast, receiver))
   }
 
+  :other(read_other_action(edit words, cast, subject))
+}
+
+fn read_other_action(edit words: Words, cast: Cast, subject: Size) -> OtherAction {
+  if words.eat("turns around") { return :turn_around }
+  if words.eat("turns to") { return :turn_to(words.number()) }
+  if words.eat("turns by") { return :turn_by(words.number()) }
+  if words.eat("steps aboard") or words.eat("boards") {
+    return :board(read_thing(edit words, cast))
+  }
+
+  if words.eat("steps off to") { return :step_off(words.point()) }
+  if words.eat("falls off") { return :fall_off }
+  if words.eat("lets go of") { return :let_go(read_thing(edit words, cast)) }
   if words.eat("puts") {
     item = read_thing(edit words, cast)
     words.keyword("on")
@@ -93,14 +98,11 @@ fn read_hand(edit words: Words, cast: Cast, owner: Size) -> Hand {
 }
 
 // The hand that takes a thing is named after the preposition, or else is left to `choose_hands`.
-fn read_taker(edit words: Words, preposition: Str, cast: Cast, owner: Size) -> Taker {
+fn read_taker(edit words: Words, preposition: Str, cast: Cast, owner: Size) -> DraftTaker {
   cutout = cast.cutouts[owner]
   if cutout.arms.is_empty() { fail words.mistake("{cutout.name} has no arms") }
-  if words.eat(preposition) {
-    Taker { hand: read_hand(edit words, cast, owner), choice: :named }
-  } else {
-    Taker { hand: Hand { owner, arm: 0 }, choice: :first_empty }
-  }
+  named_arm = if words.eat(preposition) { read_hand(edit words, cast, owner).arm } else { none }
+  DraftTaker { owner, named_arm }
 }
 
 fn read_goal(edit words: Words) -> Goal {

@@ -123,8 +123,11 @@ pub type Action =
 // The hand that takes a thing, and why it's that one.
 pub data Taker { hand: Hand, choice: Choice }
 
-// If none is empty, the hand is the first, and the event is refused when its time comes.
-pub type Choice = named | first_empty | none_empty
+pub type Choice =
+  | named
+  | first_empty
+  // The event will be refused. The hand is the first, which a giver makes for and is measured to.
+  | none_empty
 
 pub type Gait = moves | glides | walks | hops
 pub type Goal = to(Point) | by(Point)

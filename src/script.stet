@@ -5,12 +5,16 @@ import ./refusal { check_reach }
 import ./scene {
   Arm, Cutout, Deck, Ground, Leg, Mistake, Outline, Scene, Shape, Water, World, is_in_order,
 }
-import ./takers { are_well_chosen, choose_hands }
+import ./takers { Draft, are_well_chosen, choose_hands }
 import ./ticks { in_seconds }
 import ./words { Words }
 
-type Reader { scene: Scene = Scene {}, cutout_numbers: Map<Text, Size> = Map() }
-  claim every cue in @scene.cues { cue.span.start >= 0 }
+type Reader {
+  scene: Scene = Scene {},
+  drafts: List<Draft> = [],
+  cutout_numbers: Map<Text, Size> = Map(),
+}
+  claim every draft in @drafts { draft.span.start >= 0 }
 
 pub fn parse(text: Str) -> Scene {
   claim if succeeds { is_in_order(result.cues) }
@@ -24,9 +28,9 @@ pub fn parse(text: Str) -> Scene {
     words.end()
   }
 
-  var scene = reader.scene
-  scene.cues.sort_by_int(cue => cue.span.start)
-  scene.cues = choose_hands(scene.cues, scene.cutouts)
+  var scene = take reader.scene, drafts = take reader.drafts
+  drafts.sort_by_int(draft => draft.span.start)
+  scene.cues = choose_hands(drafts, scene.cutouts)
   end = scene.end()
   if scene.cues.first_where(cue => cue.span.start > end) is some(late) {
     fail Mistake { line: late.line, message: "the scene is over at {in_seconds(end)} s" }
@@ -48,10 +52,7 @@ fn Reader.read_line(edit self, edit words: Words) {
   } else if words.eat("length") {
     @scene.length = words.duration()
   } else if words.eat("at") {
-    @scene.cues.push(read_cue(edit words, Cast {
-      numbers: @cutout_numbers,
-      cutouts: @scene.cutouts,
-    }))
+    @drafts.push(read_cue(edit words, Cast { numbers: @cutout_numbers, cutouts: @scene.cutouts }))
   } else if words.eat("water") {
     layer = @scene.cutouts.size
     @scene.world.water = Water { color: words.color(), level: read_height(edit words), layer }

@@ -1,17 +1,30 @@
 // Chooses the hand for each pick-up or handover that names no arm. A hand sets out before its
 // event, so this can't wait until then. Nor need it, since only a cue fills or empties a hand.
-import ./scene { Cue, Cutout, Hand, Taker }
+import ./scene { Action, Cue, Cutout, Hand, Taker }
+import ./ticks { Span }
 
-// The cues are in the order that they'll be performed.
-pub fn choose_hands(cues: [Cue], cutouts: [Cutout]) -> List<Cue> {
+// A cue as it's written. It can't be played until its taker, if it has one, has a hand.
+pub data Draft { line: Int, sentence: Text, span: Span, subject: Size, action: DraftAction }
+
+pub type DraftAction =
+  | pick_up(item: Size, taker: DraftTaker)
+  | hand_over(item: Size, taker: DraftTaker)
+  | other(OtherAction)
+
+pub type OtherAction = Action where it is not :pick_up(_, _) | :hand_over(_, _)
+
+pub data DraftTaker { owner: Size, named_arm: Size? }
+
+// The drafts are in the order that they'll be performed.
+pub fn choose_hands(drafts: [Draft], cutouts: [Cutout]) -> List<Cue> {
   claim are_well_chosen(result, cutouts)
-  claim result.size == cues.size and every i, cue in cues { keeps_to(result[i], cue) }
+  claim result.size == drafts.size and every i, draft in drafts { keeps_to(result[i], draft) }
 
   var chosen = List<Cue>(), holders: List<Hand?> = List.filled(cutouts.size, none)
-  for written in cues {
+  for draft in drafts {
     invariant holders == holders_after(chosen, cutouts) and are_well_chosen(chosen, cutouts)
 
-    cue = with_hand_chosen(written, holders, cutouts)
+    cue = with_hand_chosen(draft, holders, cutouts)
     if cue.thing_passed() is some(thing) { holders[thing] = cue.taker()?.hand }
     chosen.push(cue)
   }
@@ -20,25 +33,26 @@ pub fn choose_hands(cues: [Cue], cutouts: [Cutout]) -> List<Cue> {
 }
 
 // `holders` has the hand that each thing is in, just before the cue.
-fn with_hand_chosen(cue: Cue, holders: [Hand?], cutouts: [Cutout]) -> Cue {
-  claim is_well_chosen(result, holders, cutouts) and keeps_to(result, cue)
+fn with_hand_chosen(draft: Draft, holders: [Hand?], cutouts: [Cutout]) -> Cue {
+  claim is_well_chosen(result, holders, cutouts) and keeps_to(result, draft)
 
-  match cue.action {
-    :pick_up(item, taker) => Cue { ..cue, action: :pick_up(item, choose(taker, holders, cutouts)) }
-    :hand_over(item, taker) => Cue {
-      ..cue,
-      action: :hand_over(item, choose(taker, holders, cutouts)),
-    }
-    else => cue
+  action: Action = match draft.action {
+    :pick_up(item, taker) => :pick_up(item, choose(taker, holders, cutouts))
+    :hand_over(item, taker) => :hand_over(item, choose(taker, holders, cutouts))
+    :other(other) => other
   }
+
+  Draft { line, sentence, span, subject, .. } = draft
+  Cue { line, sentence, span, subject, action }
 }
 
-fn choose(taker: Taker, holders: [Hand?], cutouts: [Cutout]) -> Taker {
-  claim is_right_hand(result, holders, cutouts) and result.hand.owner == taker.hand.owner
-  claim if taker.choice is :named { result == taker } else { result.choice is not :named }
+fn choose(taker: DraftTaker, holders: [Hand?], cutouts: [Cutout]) -> Taker {
+  claim is_right_hand(result, holders, cutouts)
+  claim is_taker_written(result, taker)
 
-  if taker.choice is :named { return taker }
-  owner = taker.hand.owner
+  owner = taker.owner
+  if taker.named_arm is some(arm) { return Taker { hand: Hand { owner, arm }, choice: :named } }
+
   var is_full = List.filled(cutouts[owner].arms.size, false)
   for done, holder in holders {
     invariant every arm in 0..is_full.size {
@@ -88,15 +102,18 @@ spec fn is_right_hand(taker: Taker, holders: [Hand?], cutouts: [Cutout]) -> Bool
 }
 
 // Whether the cue is just as it was written, apart from an arm that wasn't named.
-spec fn keeps_to(cue: Cue, written: Cue) -> Bool {
-  if written.taker() is none or written.taker()?.choice is some(:named) {
-    return identical(cue, written)
+spec fn keeps_to(cue: Cue, draft: Draft) -> Bool {
+  Draft { line, sentence, span, subject, action } = draft
+  identical(cue, Cue { line, sentence, span, subject, action: cue.action }) and match action {
+    :pick_up(item, written) =>
+      cue.action is :pick_up(taken, taker) and taken == item and is_taker_written(taker, written)
+    :hand_over(item, written) =>
+      cue.action is :hand_over(taken, taker) and taken == item and is_taker_written(taker, written)
+    :other(other) => identical(cue.action, other)
   }
+}
 
-  identical(cue, Cue { ..written, action: cue.action })
-    and cue.thing_passed() == written.thing_passed()
-    and (cue.action is :pick_up(_, _)) == (written.action is :pick_up(_, _))
-    and cue.taker() is some(taker)
-    and taker.hand.owner == written.taker()?.hand.owner
-    and taker.choice is not :named
+spec fn is_taker_written(taker: Taker, written: DraftTaker) -> Bool {
+  taker.hand.owner == written.owner
+    and written.named_arm == if taker.choice is :named { some(taker.hand.arm) } else { none }
 }
