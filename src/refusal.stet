@@ -1,6 +1,6 @@
 // Why an event can't happen.
 import ./geometry { decimal, slack }
-import ./scene { Choice, Cue, steepest }
+import ./scene { Cue, steepest }
 import ./ticks { in_seconds }
 
 pub data Refusal { cue: Cue, reason: Reason }
@@ -13,21 +13,12 @@ pub type Reason =
   | not_carried
   | not_held
   | hand_full
+  | no_free_hand(also: Reason?)
   | hand_late
   | in_hand
 
 pub fn Refusal.message(self) -> Text {
-  "at {in_seconds(@cue.span.start)} s, '{@cue.sentence}' is refused: {@why()}"
-}
-
-// Having no free hand doesn't hide another reason, such as a handover's distance.
-fn Refusal.why(self) -> Text {
-  if @cue.taker()?.choice != Choice.none_empty { return @reason.message() }
-  if @reason is :hand_full {
-    "no hand is free"
-  } else {
-    "{@reason.message()}; also, no hand is free"
-  }
+  "at {in_seconds(@cue.span.start)} s, '{@cue.sentence}' is refused: {@reason.message()}"
 }
 
 fn Reason.message(self) -> Text {
@@ -45,6 +36,8 @@ fn Reason.message(self) -> Text {
     :not_carried => "it isn't being carried"
     :not_held => "they aren't holding it"
     :hand_full => "that hand is full"
+    :no_free_hand(none) => "no hand is free"
+    :no_free_hand(some(other)) => "{other.message()}; also, no hand is free"
     :hand_late => "that hand has had no time to get there"
     :in_hand => "it's being held"
   }

@@ -9,7 +9,7 @@ import ./geometry { Point, Pose, mirrored, origin, point, rotated, slack, tilt }
 import ./ground { Way }
 import ./physics { Flight }
 import ./refusal { Reason, Refusal, check_reach }
-import ./scene { Arm, Cue, Cutout, Deck, Gait, Goal, Hand, Scene, World, is_in_order }
+import ./scene { Arm, Cue, Cutout, Deck, Gait, Goal, Hand, Scene, Taker, World, is_in_order }
 import ./takers { are_well_chosen, holders_after, is_well_chosen }
 import ./ticks { Span, Tick, Tween, ease, tick_seconds }
 import ./travel { Speed, Stretch, Travel, quickest_step }
@@ -59,10 +59,10 @@ pub fn play(scene: Scene, watch: fn(Stage)) {
     }
   }
 
-  // So a refusal for a full hand means that it was named, or that they were all full.
+  // So a refusal for a full hand means that it was named.
   claim if are_well_chosen(scene.cues, scene.cutouts)
       and fails Refusal { cue, reason: :hand_full } {
-    cue.taker() is some(taker) and taker.choice is not :first_empty
+    cue.taker() is some(taker) and taker.choice is :named
   }
 
   var stage = Stage(scene), next = 0

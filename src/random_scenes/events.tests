@@ -3,6 +3,7 @@ import random
 import ../carriers { Hold }
 import ../figure { Figure }
 import ../geometry { Point, Pose, point }
+import ../refusal { Reason }
 import ../test_helpers/chance { pick }
 import ../test_helpers/courses { check_course }
 import ../test_helpers/playing { Recording, record }
@@ -219,8 +220,7 @@ test "with no arm named, a story plays just as if the first empty one were" (see
     named = record(longer.script())
     terse = record(Story { ..longer, is_terse: true }.script())
     expect terse.frames == named.frames and terse.holds == named.holds
-    expect terse.refusal.map(refusal => (refusal.cue.line, refusal.reason))
-      == named.refusal.map(refusal => (refusal.cue.line, refusal.reason))
+    expect terse.refusal?.cue.line == named.refusal?.cue.line
 
     // With both hands full, a terse story names the left arm and leaves out the right.
     has_no_hand = act.outcome().1 is some(hold)
@@ -228,6 +228,10 @@ test "with no arm named, a story plays just as if the first empty one were" (see
       and holds.count(other => other?.carrier == hold.carrier and other?.hand is not none) == 2
     expect has_no_hand
       == (terse.refusal is some(refusal) and refusal.message().ends_with("no hand is free"))
+
+    reason = named.refusal?.reason
+    also = if reason == Reason.hand_full { none } else { reason }
+    expect terse.refusal?.reason == if has_no_hand { Reason.no_free_hand(also) } else { reason }
   }
 }
 

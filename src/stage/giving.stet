@@ -1,13 +1,25 @@
 // Passing a held thing to another hand, or onto a deck.
 part of stage
 
-fn Stage.hand_over(edit self, owner: Size, item: Size, taker: Hand) {
+fn Stage.hand_over(edit self, owner: Size, item: Size, taker: Taker) {
+  if taker.choice is :none_empty {
+    // Having no free hand doesn't hide another fault, such as the distance.
+    _ = @giver_to(taker.hand, owner, item) catch fault { fail Reason.no_free_hand(fault) }
+    fail Reason.no_free_hand(none)
+  }
+
+  giver = @giver_to(taker.hand, owner, item)
+  if @is_full(taker.hand) { fail Reason.hand_full }
+  @send_back(giver)
+  @grasp(taker.hand, item)
+}
+
+// The owner's hand that holds the item. It has to be able to meet the taker's.
+fn Stage.giver_to(self, taker: Hand, owner: Size, item: Size) -> Hand {
   giver = @hand_of(owner, item) else fail Reason.not_held
   gap = @shoulder_of(taker) - @shoulder_of(giver)
   check_reach(gap.length(), @reach_of(giver) + @reach_of(taker))
-  if @is_full(taker) { fail Reason.hand_full }
-  @send_back(giver)
-  @grasp(taker, item)
+  giver
 }
 
 fn Stage.put_on(edit self, owner: Size, item: Size, carrier: Size) {

@@ -15,10 +15,11 @@ fn Stage.hand_of(self, owner: Size, item: Size) -> Hand? {
 
 fn Stage.is_full(self, hand: Hand) -> Bool { @carriers.holds.has(hold_in(hand)) }
 
-fn Stage.pick_up(edit self, hand: Hand, item: Size) {
-  if @is_full(hand) { fail Reason.hand_full }
-  check_reach(@distance_to(hand, item), @reach_of(hand))
-  @grasp(hand, item)
+fn Stage.pick_up(edit self, taker: Taker, item: Size) {
+  if taker.choice is :none_empty { fail Reason.no_free_hand(none) }
+  if @is_full(taker.hand) { fail Reason.hand_full }
+  check_reach(@distance_to(taker.hand, item), @reach_of(taker.hand))
+  @grasp(taker.hand, item)
 }
 
 // The event is within reach, so a hand that isn't on the item has only lacked time.

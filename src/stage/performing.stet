@@ -32,12 +32,16 @@ fn Stage.perform(edit self, cue: Cue) {
       and (old self).hand_of(cue.subject, item) is some(giver) {
     distance = ((old self).shoulder_of(taker.hand) - (old self).shoulder_of(giver)).length()
     if distance > (old self).reach_of(giver) + (old self).reach_of(taker.hand) + hair {
-      fails Reason.beyond_reach(reported, _) and reported == distance
+      fails Reason(reason)
+        and first_fault(reason) is :beyond_reach(reported, _)
+        and reported == distance
     }
   }
 
   // A handover is never refused with any other distance, or when the two arms can meet.
-  claim if cue.action is :hand_over(item, taker) and fails Reason.beyond_reach(distance, reach) {
+  claim if cue.action is :hand_over(item, taker)
+      and fails Reason(reason)
+      and first_fault(reason) is :beyond_reach(distance, reach) {
     (old self).hand_of(cue.subject, item) is some(giver)
       and identical(
         distance,
@@ -58,6 +62,9 @@ fn Stage.perform(edit self, cue: Cue) {
   claim if fails Reason.hand_full {
     cue.taker() is some(taker) and (old self).is_full(taker.hand)
   }
+
+  claim (fails Reason.no_free_hand(_)) == (cue.taker()?.choice is some(:none_empty))
+  claim if fails Reason.no_free_hand(some(also)) { also is :not_held | :beyond_reach(_, _) }
 
   claim if fails Reason.would_carry_itself { would_close_ring(old @carriers, cue) }
 
@@ -90,9 +97,9 @@ fn Stage.perform(edit self, cue: Cue) {
     :step_off(foothold) => @step_off(cue, foothold)
     :fall_off => @release(cue.subject)
     :swing(hand, to) => @swing(hand, to, cue.span)
-    :pick_up(item, taker) => @pick_up(taker.hand, item)
+    :pick_up(item, taker) => @pick_up(taker, item)
     :let_go(item) => @let_go(cue.subject, item)
-    :hand_over(item, taker) => @hand_over(cue.subject, item, taker.hand)
+    :hand_over(item, taker) => @hand_over(cue.subject, item, taker)
     :put_on(item, carrier) => @put_on(cue.subject, item, carrier)
   }
 }

@@ -66,6 +66,11 @@ spec fn would_close_ring(carriers: Carriers, cue: Cue) -> Bool {
   }
 }
 
+// The fault that a refusal gives first.
+spec fn first_fault(reason: Reason) -> Reason {
+  if reason is :no_free_hand(some(other)) { other } else { reason }
+}
+
 // Whether the stage's record of a tick ago is these figures.
 spec fn Stage.remembers(self, figures: [Figure]) -> Bool {
   figures.size == @motions.size
