@@ -17,7 +17,7 @@ import ./travel { Speed, Stretch, Travel, quickest_step }
 part stage/advancing, stage/landing, stage/falling
 part stage/performing, stage/riding, stage/holding, stage/giving, stage/swinging
 part stage/errands, stage/arms
-part stage/rules
+part stage/rules, stage/lemmas
 
 // Each list but `solids` has an item for each of the scene's cutouts.
 pub type Stage {
@@ -66,82 +66,39 @@ pub fn play(scene: Scene, watch: fn(Stage)) {
   }
 
   var stage = Stage(scene), next = 0
+  var last_shown: ProofOnly<Stage> = proof_only(stage)
   for now in 0..=scene.end() {
-    // `next` counts the cues that have been performed, which are those from before now.
-    invariant if has_no_solids(scene.cutouts) { stage.carriers.holds == holds_told(scene, next) }
-    invariant holders_in(stage.carriers.holds) == holders_after(scene.cues[..next], scene.cutouts)
-    invariant if is_in_order(scene.cues) {
-      every i, cue in scene.cues { (i < next) == (cue.span.start < now) }
-    }
+    invariant stage.is_ready_for(now, scene, next) and identical(last_shown, stage)
 
-    spec before = stage
-    spec first = next
     stage.prepare(scene.cues[next..])
     stage.advance(now)
     stage.meet_solids()
     spec met = stage.carriers.holds
-    while scene.cues.get(next) is some(cue) and cue.span.start == now {
-      invariant if has_no_solids(scene.cutouts) { stage.carriers.holds == holds_told(scene, next) }
-      invariant holders_in(stage.carriers.holds) == holders_after(scene.cues[..next], scene.cutouts)
-      invariant stage.carriers.holds == holds_since(met, scene.cues, first, next)
-      invariant stage.now == now and stage.has_no_steep_riders()
-      invariant stage.remembers(before.figures)
-      invariant if is_in_order(scene.cues) {
-        every i, each in scene.cues {
-          if i < next { each.span.start <= now } else { each.span.start >= now }
-        }
-      }
-
-      stage.perform(cue) catch reason {
-        watch(stage)
-        fail Refusal { cue, reason }
-      }
-
-      next += 1
+    next = stage.perform_due(scene, next) catch refusal {
+      watch(stage)
+      fail refusal
     }
 
-    prove if is_in_order(scene.cues) {
-      scene.cues.count(cue => cue.span.start < stage.now) == first
-        and scene.cues.count(cue => cue.span.start <= stage.now) == next
-    } by {
-      count_cues(scene.cues, stage.now, first, next)
-    }
-
-    show(scene, stage, proof_only(before), proof_only(met), watch)
+    show(scene, stage, edit last_shown, proof_only(met), watch)
   }
 }
 
-// What's proved of every tick that's drawn or listed. It's given the stage of a tick ago, and the
-// holds between this tick's falls and its cues.
+// What's proved of every tick that's drawn or listed. `met` has the holds between this tick's falls
+// and its cues.
 fn show(
   scene: Scene,
   stage: Stage,
-  before: ProofOnly<Stage>,
+  edit last_shown: ProofOnly<Stage>,
   met: ProofOnly<List<Hold?>>,
   watch: fn(Stage),
 ) {
   // Speeds are measured from the frame that really came before.
-  proved require stage.remembers(before.figures)
-
-  // With no solid deck, the carriers are just what the cues so far have made them.
-  proved require if is_in_order(scene.cues) and has_no_solids(scene.cutouts) {
-    stage.carriers.holds == holds_told(scene, scene.cues.count(cue => cue.span.start <= stage.now))
-  }
-
-  // In any scene, they're just what landings, falls and then this tick's cues have made them.
-  proved require before.only_lands_or_falls(met)
-  proved require if is_in_order(scene.cues) {
-    stage.carriers.holds == holds_since(
-      met,
-      scene.cues,
-      scene.cues.count(cue => cue.span.start < stage.now),
-      scene.cues.count(cue => cue.span.start <= stage.now),
-    )
-  }
-
+  proved require stage.remembers(last_shown.figures)
+  proved require stage.accounts_for_carriers(scene, last_shown, met)
   proved require stage.has_no_steep_riders()
 
   watch(stage)
+  last_shown = proof_only(stage)
 }
 
 // The rest of the scene is played too, so that a mistake in it is still reported.
@@ -155,6 +112,8 @@ pub fn stage_at(scene: Scene, time: Tick) -> Stage? {
 }
 
 fn Stage.new(scene: Scene) -> Stage {
+  claim result.now == -1 and result.carriers.holds == no_holds(scene)
+
   figures = scene.cutouts.map(cutout => Figure(cutout))
   motions = scene.cutouts.map(cutout => Motion {
     previous: Pose { position: cutout.start },

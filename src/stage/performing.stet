@@ -1,5 +1,26 @@
-// Performs a cue. The claims here say what's proved of every event.
+// Performs cues. The claims here say what's proved of every event.
 part of stage
+
+// Performs this tick's cues, which begin with `first`, and returns the number of the next.
+fn Stage.perform_due(edit self, scene: Scene, first: Size) -> Size {
+  proved require @has_hands_filled_by(scene, first) and @has_no_steep_riders()
+  proved require is_split_at(scene.cues, @now - 1, first)
+
+  var next = first
+  while scene.cues.get(next) is some(cue) and cue.span.start == @now {
+    invariant @has_hands_filled_by(scene, next)
+    invariant @carriers.holds == holds_since(old @carriers.holds, scene.cues, first, next)
+    invariant @now == old @now and @has_no_steep_riders() and @has_same_past(old self)
+    invariant every i in first..next { scene.cues[i].span.start == @now }
+
+    @perform(cue) catch reason { fail Refusal { cue, reason } }
+    next += 1
+  }
+
+  proof count_cues(scene.cues, @now - 1, first)
+  proof count_cues(scene.cues, @now, next)
+  next
+}
 
 fn Stage.perform(edit self, cue: Cue) {
   // Nothing jumps. A cue only decides how things will move in later ticks.
@@ -13,11 +34,10 @@ fn Stage.perform(edit self, cue: Cue) {
   claim @carriers.holds
     == if succeeds { holds_after(old @carriers.holds, cue) } else { old @carriers.holds }
 
-  // A handover puts the item in the taker's hand, and changes no other carrier. That hand is
-  // already on the item's grip, so the item has no gap to close in the next tick either.
+  // In a pick-up or a handover, the item is within the taker's reach, and the hand is already on
+  // its grip. So the item has no gap to close in the next tick either.
   claim if succeeds and cue.action is :hand_over(item, taker) | :pick_up(item, taker) {
-    @carriers.holds == (old @carriers.holds).with_item_at(item, hold_in(taker.hand))
-      and (old self).way_into(taker.hand, item).length() <= 2.0 * hair
+    (old self).way_into(taker.hand, item).length() <= 2.0 * hair
       and (old self).distance_to(taker.hand, item) <= (old self).reach_of(taker.hand) + hair
   }
 

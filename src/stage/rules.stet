@@ -21,15 +21,9 @@ spec fn with_hold(holds: [Hold?], thing: Size, hold: Hold?) -> [Hold?] {
   if thing < holds.size { holds.with_item_at(thing, hold) } else { holds }
 }
 
-// Who carries what after the first few of a scene's cues.
-spec fn holds_told(scene: Scene, count: Int) -> [Hold?] {
-  decreases count
+spec fn no_holds(scene: Scene) -> [Hold?] { scene.cutouts.map(_ => none) }
 
-  cue = scene.cues.get(count - 1) else return scene.cutouts.map(_ => none)
-  holds_after(holds_told(scene, count - 1), cue)
-}
-
-// The same, from these holds and for the cues from `first` up to `end`.
+// What these holds become, with the cues from `first` up to `end`.
 spec fn holds_since(holds: [Hold?], cues: [Cue], first: Int, end: Int) -> [Hold?] {
   decreases end
 
@@ -38,15 +32,37 @@ spec fn holds_since(holds: [Hold?], cues: [Cue], first: Int, end: Int) -> [Hold?
   holds_after(holds_since(holds, cues, first, end - 1), cue)
 }
 
-// The cues of this time are those from `first` up to `end`.
-proof fn count_cues(cues: [Cue], now: Tick, first: Int, end: Int) {
-  require 0 <= first <= end <= cues.size
-  require every i, cue in cues {
-    (i < first) == (cue.span.start < now) and (i < end) == (cue.span.start <= now)
-  }
+// How many cues have been performed by the end of this tick.
+spec fn cues_until(cues: [Cue], time: Int) -> Int { cues.count(cue => cue.span.start <= time) }
 
-  claim cues.count(cue => cue.span.start < now) == first
-  claim cues.count(cue => cue.span.start <= now) == end
+// Whether the cues before `next` are those up to this time, given that they're in order.
+spec fn is_split_at(cues: [Cue], time: Int, next: Int) -> Bool {
+  0 <= next <= cues.size
+    and (not is_in_order(cues) or every i, cue in cues { (i < next) == (cue.span.start <= time) })
+}
+
+// The carriers are just what landings, falls and then this tick's cues have made of the last
+// frame's. `met` has the holds between the falls and the cues.
+spec fn Stage.accounts_for_carriers(self, scene: Scene, last: Stage, met: [Hold?]) -> Bool {
+  (first, end) = (cues_until(scene.cues, last.now), cues_until(scene.cues, @now))
+  @now == last.now + 1
+    and identical(last.cutouts, scene.cutouts)
+    and last.only_lands_or_falls(met)
+    and (not is_in_order(scene.cues) or @carriers.holds == holds_since(met, scene.cues, first, end))
+}
+
+// Whether each hand holds just what the cues before `next` have left in it.
+spec fn Stage.has_hands_filled_by(self, scene: Scene, next: Int) -> Bool {
+  0 <= next <= scene.cues.size
+    and holders_in(@carriers.holds) == holders_after(scene.cues[..next], scene.cutouts)
+}
+
+// Whether the scene has been played up to this tick, with `next` as the first cue that's left.
+spec fn Stage.is_ready_for(self, now: Tick, scene: Scene, next: Int) -> Bool {
+  @now == now - 1
+    and identical(@cutouts, scene.cutouts)
+    and is_split_at(scene.cues, @now, next)
+    and @has_hands_filled_by(scene, next)
 }
 
 // The hand that each thing is in.
