@@ -6,6 +6,7 @@ import ./refusal { Refusal }
 import ./roster
 import ./scene { Mistake, Scene }
 import ./script
+import ./source { Source }
 import ./svg
 import ./ticks { Tick, Time, in_seconds }
 
@@ -38,21 +39,6 @@ fn render(scene: Scene, options: Options) -> Text {
   svg.draw(scene, still)
 }
 
-// Standard input may be a file too, as in `carry - < FILE`.
-fn read_source(source: Path?, out: Path?) -> List<u8> {
-  if source is some(from) {
-    if out is some(to) and io.is_same_file(from, to) { fail WouldOverwriteScene {} }
-    return io.reader(from).read_all()
-  }
-
-  file = io.open_stdin() else return io.read_stdin()
-  if out is some(to) and io.stat(to) is some(target) and target.is_same_file(file.stat()) {
-    fail WouldOverwriteScene {}
-  }
-
-  file.read_all()
-}
-
 // Only a regular file is read, since reading a pipe or a terminal would wait.
 fn has_cutout_line(path: Path) -> Bool {
   if io.stat(path)?.kind != :file { return false }
@@ -61,10 +47,13 @@ fn has_cutout_line(path: Path) -> Bool {
   found
 }
 
+// `--out` never replaces the file that's being read, or any other that has a cutout line.
 fn run(options: Options) {
   out = options.out?.path()
-  scene = script.parse(read_source(options.scene.path(), out).utf8_lossy())
-  output = render(scene, options)
+  source = Source.open(options.scene.path())
+  if out is some(to) and source.is_same_file(to) { fail WouldOverwriteScene {} }
+
+  output = render(script.parse(source.read().utf8_lossy()), options)
 
   // This comes last, since the file may be written by the same pipeline that sends the scene.
   if out is some(to) and has_cutout_line(to) { fail WouldOverwriteScene {} }
