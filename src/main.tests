@@ -259,6 +259,17 @@ test "a turtle can't board the basket of the girl on its back" with scenarios {
 
 // --- The examples ---
 
+const frog: [u8] = embed "../examples/frog.scene"
+
+test "the first scene does what README.md shows" with scenarios {
+  (text, cue) = (frog.utf8_lossy(), each("", "at 1.5 frog picks up ball"))
+  stdout = "0 s: frog is aboard raft\n0 s: ball is held by frog (paw)\n1.1 s: ball is on its own\n"
+  stderr = "carry: line 24: at 1.5 s, 'frog picks up ball' is refused: "
+    + "the distance is 80.58, and the reach is only 50\n"
+  refusal = CommandResult { exit_code: 1, stderr }
+  expect_who(text + cue, if cue.is_empty() { CommandResult { stdout } } else { refusal })
+}
+
 const turtle: [u8] = embed "../examples/turtle.scene"
 
 test "the turtle example tells its story" with scenarios {
