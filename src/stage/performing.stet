@@ -11,7 +11,6 @@ fn Stage.perform_due(edit self, scene: Scene, first: Size) -> Size {
     invariant @has_hands_filled_by(scene, next)
     invariant @carriers.holds == holds_since(old @carriers.holds, scene.cues, first, next)
     invariant @now == old @now and @has_no_steep_riders() and @has_same_past(old self)
-    invariant every i in first..next { scene.cues[i].span.start == @now }
 
     @perform(cue) catch reason { fail Refusal { cue, reason } }
     next += 1
@@ -83,6 +82,7 @@ fn Stage.perform(edit self, cue: Cue) {
     cue.taker() is some(taker) and (old self).is_full(taker.hand)
   }
 
+  // No hand is free just when the choice says so. `play` claims that the choice is right.
   claim (fails Reason.no_free_hand(_)) == (cue.taker()?.choice is some(:none_empty))
   claim if fails Reason.no_free_hand(some(also)) { also is :not_held | :beyond_reach(_, _) }
 
