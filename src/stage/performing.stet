@@ -106,6 +106,8 @@ fn Stage.perform(edit self, cue: Cue) {
         identical(@motions[owner].hands[arm], motion)
       }
     }
+  } by {
+    cases cue.action  // Without this, the proof needs the longer search.
   }
 
   match cue.action {
